@@ -1,0 +1,19 @@
+// Small shelves and moves that several modules' tests share.
+import ./catalog { Move }
+import ./goods { Color, Filter, Good, Tag }
+
+pub const red_tin = Good { color: :red, material: :tin, scale: :small, purpose: :work }
+pub const red_wood = Good { ..red_tin, material: :wood }
+pub const blue_tin = Good { ..red_tin, color: :blue }
+pub const blue_wood = Good { ..red_wood, color: :blue }
+
+// Every legal filter leaves two of these, and the reply leaves one, so whoever moves first loses.
+pub const square: List<Good> = [red_tin, red_wood, blue_tin, blue_wood]
+
+pub fn only(department: Size, tag: Tag) -> Move {
+  Move { department, filter: Filter { mode: :only, tag } }
+}
+
+pub fn hide(department: Size, tag: Tag) -> Move {
+  Move { department, filter: Filter { mode: :hide, tag } }
+}
