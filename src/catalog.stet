@@ -37,11 +37,11 @@ pub fn legal_moves(catalog: Catalog) -> List<Move> {
   moves
 }
 
-pub fn after_move(take catalog: Catalog, move: Move) -> Catalog {
+pub fn after_move(catalog: Catalog, move: Move) -> Catalog {
   require move.department < catalog.size
   claim result == narrowed(catalog, move)
 
-  var next = catalog
+  var next = copy catalog
   next[move.department] = move.filter.preview(catalog[move.department]).kept
   next
 }

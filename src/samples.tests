@@ -1,5 +1,5 @@
 // Small shelves and moves that several modules' tests share.
-import ./catalog { Move }
+import ./catalog { Catalog, Move }
 import ./goods { Color, Filter, Good, Tag }
 
 pub const red_tin = Good { color: :red, material: :tin, scale: :small, purpose: :work }
@@ -17,3 +17,9 @@ pub fn only(department: Size, tag: Tag) -> Move {
 pub fn hide(department: Size, tag: Tag) -> Move {
   Move { department, filter: Filter { mode: :hide, tag } }
 }
+
+// Catalogs that the plain model can search quickly.
+pub type SmallShelf = List<Good> where it.size <= 4
+pub type SmallCatalog = List<SmallShelf> where it.size <= 3
+
+pub fn as_catalog(shelves: SmallCatalog) -> Catalog { shelves.map(shelf => copy shelf[..]) }

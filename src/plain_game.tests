@@ -1,0 +1,40 @@
+// A slow model of the game, written from the spec's words. It uses none of the program's functions:
+// a good is a list of words, and the search tries every move in every department.
+import ./goods { Good }
+
+type Words = List<Text>
+
+fn words_of(good: Good) -> Words {
+  [good.color.name, good.material.name, good.scale.name, good.purpose.name]
+}
+
+// Every shelf that one legal filter can leave.
+fn narrower_shelves(shelf: List<Good>) -> List<List<Good>> {
+  var found = List<List<Good>>()
+  for word in Set.of(shelf.flat_map(good => words_of(good))) {
+    for is_wanted in [true, false] {
+      left = shelf.filter(good => words_of(good).has(word) == is_wanted)
+      if left.size >= 1 and shelf.size - left.size >= 1 { found.push_unique(left) }
+    }
+  }
+
+  found
+}
+
+// Every catalog that one legal move can leave.
+pub fn next_catalogs(catalog: List<List<Good>>) -> List<List<List<Good>>> {
+  var found = List<List<List<Good>>>()
+  for department, shelf in catalog {
+    for left in narrower_shelves(shelf) {
+      var next = catalog
+      next[department] = left
+      found.push(next)
+    }
+  }
+
+  found
+}
+
+pub fn mover_wins(catalog: List<List<Good>>) -> Bool {
+  next_catalogs(catalog).any(next => not mover_wins(next))
+}
