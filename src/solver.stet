@@ -5,6 +5,8 @@
 // player to move can force a win exactly when the shelves' values don't cancel under xor. So each
 // shelf is searched alone, which takes thousands of positions where the whole catalog would take
 // billions.
+part proofs/nim
+
 import ./catalog { Catalog, Move, after_move, allows, legal_moves, narrowed }
 import ./goods { Filter, Good, left_by, legal_filters, narrows }
 
@@ -17,22 +19,41 @@ pub spec fn can_force_win(catalog: [[Good]]) -> Bool {
   }
 }
 
+pub spec fn is_winning(catalog: [[Good]], move: Move) -> Bool {
+  allows(catalog, move) and not can_force_win(narrowed(catalog, move))
+}
+
 // Remembers the shelves that it has solved.
-pub type Solver { known: Map<List<Good>, u8> }
+pub type Solver { known: Map<List<Good>, u64> }
+  claim every shelf, value in @known { value == nim_value(shelf) }
 
 pub fn Solver.new() -> Solver { Solver { known: Map() } }
 
 // Says whether the player to move can force a win.
 pub fn Solver.is_won(edit self, catalog: Catalog) -> Bool {
-  var total: u8 = 0
-  for shelf in catalog { total ^= @value_of(shelf) }
+  claim result == can_force_win(catalog) by { sprague_grundy(catalog) }
+
+  var total: u64 = 0
+  for at, shelf in catalog {
+    invariant total == nim_sum(catalog[..at])
+
+    total ^= @value_of(shelf)
+  }
+
   total != 0
 }
 
 // The moves after which the other player can't force a win.
 pub fn Solver.winning_moves(edit self, catalog: Catalog) -> List<Move> {
+  claim every move: Move { result.has(move) == is_winning(catalog, move) }
+
+  moves = legal_moves(catalog)
   var winning = List<Move>()
-  for move in legal_moves(catalog) {
+  for at, move in moves {
+    invariant every other: Move {
+      winning.has(other) == (moves[..at].has(other) and is_winning(catalog, other))
+    }
+
     if not @is_won(after_move(catalog, move)) { winning.push(move) }
   }
 
@@ -40,14 +61,30 @@ pub fn Solver.winning_moves(edit self, catalog: Catalog) -> List<Move> {
 }
 
 // A shelf's nim value is the lowest one that no legal filter leads to.
-fn Solver.value_of(edit self, shelf: List<Good>) -> u8 {
+fn Solver.value_of(edit self, shelf: List<Good>) -> u64 {
+  claim result == nim_value(shelf)
+
   if @known.get(shelf) is some(value) { return value }
 
-  var reached = List<u8>()
-  for filter in legal_filters(shelf) { reached.push(@value_of(filter.preview(shelf).kept)) }
+  filters = legal_filters(shelf)
+  var reached = List<u64>()
+  for at, filter in filters {
+    invariant reached.size == at
+    invariant every i in 0..at { reached[i] == nim_value(left_by(filters[i], shelf)) }
 
-  var lowest: u8 = 0
-  while reached.has(lowest) { lowest += 1 }
+    reached.push(@value_of(filter.preview(shelf).kept))
+  }
+
+  var lowest: u64 = 0
+  while reached.has(lowest) {
+    invariant every below in 0..Int(lowest) { reaches(shelf, below) }
+
+    lowest += 1
+  }
+
+  proof value_is_lowest_unreached(shelf)
+  prove not reaches(shelf, lowest)
+  prove lowest == nim_value(shelf)
   @known[shelf] = lowest
   lowest
 }
