@@ -1,0 +1,51 @@
+import random
+import ./catalog { after_move }
+import ./deal { deal }
+import ./goods { Filter, all_tags }
+import ./samples { blue_tin, hide, only, red_tin, square }
+import ./screens { goods_marked, words_of }
+
+// Draws the board in the room that it has on an 80 by 24 screen.
+fn drawn(catalog: Catalog, move: Move) -> Text {
+  var session = ui.Session.new((80, 21))
+  frame = session.render((edit provider) => with ui.View = edit provider {
+    department_tabs(catalog, move.department)
+    filter_panel(catalog, move)
+    preview_panel(catalog, move)
+  })
+
+  frame.text()
+}
+
+test "the screen shows just what each filter would leave of the largest shelf" {
+  var rng = random.new(1)
+  catalog = deal(:first, edit rng)
+  for mode in Mode.all {
+    for tag in all_tags {
+      move = Move { department: 0, filter: Filter { mode, tag } }
+      left = after_move(catalog, move)[0]
+      screen = drawn(catalog, move)
+      expect goods_marked(screen, "●") == Set.of(left.map(good => words_of(good)))
+      expect goods_marked(screen, "×")
+        == Set.of(catalog[0].filter(good => not left.has(good)).map(good => words_of(good)))
+    }
+  }
+}
+
+test "each tag's count is shown before and after the move" {
+  screen = drawn([square], hide(0, :color(:red)))
+  expect screen.contains("-red     2→0") and screen.contains(" blue    2 ")
+  expect screen.contains(" tin     2→1") and screen.contains(" glass   0 ")
+  expect screen.contains("Kitchen, hide red: keeps 2, removes 2")
+}
+
+test "an illegal filter can be previewed, and says what's wrong with it" {
+  expect drawn([square], only(0, :color(:gold))).contains("only gold: keeps nothing")
+  expect drawn([square], hide(0, :color(:gold))).contains("hide gold: removes nothing")
+}
+
+test "a department with no legal filter is marked as done" {
+  screen = drawn([[red_tin], [red_tin, blue_tin]], only(1, :color(:red)))
+  expect screen.contains("Kitchen: done") and screen.contains("Garden: 2 goods")
+  expect screen.contains("● dibber   red   tin   small  work")
+}
