@@ -1,0 +1,33 @@
+// A match of up to five rounds, each with a new catalog.
+import random { Rng }
+import ./catalog { Move }
+import ./deal { Stage, deal }
+import ./round { Player, Round }
+
+pub const rounds_to_win = 3
+
+pub type Duel { pub readonly round: Round, earlier_winners: List<Player> = [] }
+
+pub fn Duel.new(edit rng: Rng) -> Duel { Duel { round: Round.new(deal(:first, edit rng), :one) } }
+
+pub fn Duel.round_number(self) -> Int { @earlier_winners.size + 1 }
+
+// Counts the current round as soon as it's over.
+pub fn Duel.score(self, player: Player) -> Int {
+  @earlier_winners.count(winner => winner == player) + Int(@round.winner() == player)
+}
+
+pub fn Duel.champion(self) -> Player? {
+  Player.all.first_where(player => @score(player) >= rounds_to_win)
+}
+
+pub fn Duel.play(edit self, move: Move) -> Bool { @round.play(move) }
+
+// Does nothing unless the round is over and the match isn't. The round's loser opens the next one.
+pub fn Duel.start_next_round(edit self, edit rng: Rng) {
+  winner = @round.winner() else return
+  if @champion() is not none { return }
+
+  @earlier_winners.push(winner)
+  @round = Round.new(deal(Stage.all[@earlier_winners.size], edit rng), winner.rival())
+}

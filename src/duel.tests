@@ -1,0 +1,31 @@
+import random
+import ./computer { choose_move }
+
+// Both sides play perfectly, so whoever opened the round wins it.
+fn Duel.play_out(edit self, edit rng: Rng) {
+  while choose_move(:hard, @round.catalog, edit rng) is some(move) { expect @play(move) }
+}
+
+test "losers open the next round, later rounds have more departments, and three wins end it" {
+  var rng = random.new(1)
+  var duel = Duel.new(edit rng), seen = List<(Player, Int)>()
+  for number in 1..=5 {
+    expect duel.round_number() == number and duel.champion() is none
+    seen.push((duel.round.to_move, duel.round.catalog.size))
+    duel.play_out(edit rng)
+    duel.start_next_round(edit rng)
+  }
+
+  expect seen
+    == [(Player.one, 1), (Player.two, 2), (Player.one, 3), (Player.two, 3), (Player.one, 4)]
+  expect duel.round_number() == 5 and duel.champion() == :one
+  expect duel.score(:one) == 3 and duel.score(:two) == 2
+}
+
+test "a round can't be skipped" {
+  var rng = random.new(1)
+  var duel = Duel.new(edit rng)
+  before = duel
+  duel.start_next_round(edit rng)
+  expect duel == before
+}
