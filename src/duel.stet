@@ -23,11 +23,11 @@ pub fn Duel.champion(self) -> Player? {
 
 pub fn Duel.play(edit self, move: Move) -> Bool { @round.play(move) }
 
-// Does nothing unless the round is over and the match isn't. The round's loser opens the next one.
-pub fn Duel.start_next_round(edit self, edit rng: Rng) {
+// Does nothing unless the round is over and the match isn't.
+pub fn Duel.start_next_round(edit self, opener: Player, edit rng: Rng) {
   winner = @round.winner() else return
   if @champion() is not none { return }
 
   @earlier_winners.push(winner)
-  @round = Round.new(deal(Stage.all[@earlier_winners.size], edit rng), winner.rival())
+  @round = Round.new(deal(Stage.all[@earlier_winners.size], edit rng), opener)
 }

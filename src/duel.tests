@@ -6,14 +6,14 @@ fn Duel.play_out(edit self, edit rng: Rng) {
   while choose_move(:hard, @round.catalog, edit rng) is some(move) { expect @play(move) }
 }
 
-test "losers open the next round, later rounds have more departments, and three wins end it" {
+test "later rounds have more departments, and three wins end the match" {
   var rng = random.new(1)
   var duel = Duel.new(edit rng), seen = List<(Player, Int)>()
   for number in 1..=5 {
     expect duel.round_number() == number and duel.champion() is none
     seen.push((duel.round.to_move, duel.round.catalog.size))
     duel.play_out(edit rng)
-    duel.start_next_round(edit rng)
+    duel.start_next_round(duel.round.to_move, edit rng)
   }
 
   expect seen
@@ -26,6 +26,6 @@ test "a round can't be skipped" {
   var rng = random.new(1)
   var duel = Duel.new(edit rng)
   before = duel
-  duel.start_next_round(edit rng)
+  duel.start_next_round(:two, edit rng)
   expect duel == before
 }

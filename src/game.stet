@@ -1,52 +1,89 @@
 // A match at the keyboard: the filter under the cursor, and what the players can do with it.
 import random { Rng }
 import ./catalog { Move }
+import ./computer { Level, choose_move }
 import ./duel { Duel }
 import ./goods { Filter }
 import ./round { Player }
+import ./solver { can_force_win, is_winning }
 import ./tag_grid { Direction, neighbor }
 
 const first_cursor = Move { department: 0, filter: Filter { mode: :only, tag: :color(:red) } }
 
+// Who sits in the second player's seat.
+pub type Opponent = computer(Level) | friend
+
+pub table Opponent.title(self) -> Str {
+  :computer(:easy)   => "Window Shopper"
+  :computer(:medium) => "Bargain Hunter"
+  :computer(:hard)   => "Head Buyer"
+  :friend            => "Player 2"
+}
+
 pub type Game {
+  pub readonly opponent: Opponent,
   pub readonly duel: Duel,
-  // The move that's being previewed, which needn't be legal.
+  // The move that's being previewed, which needn't be legal. On the computer's turn, it's the move
+  // that the computer is about to play.
   pub readonly cursor: Move = first_cursor,
   rng: Rng,
 }
+  // Whatever keys are pressed, the hardest opponent's next move keeps any win that it has.
+  claim if @opponent is :computer(:hard)
+      and @duel.round.to_move is :two
+      and can_force_win(@duel.round.catalog) {
+        is_winning(@duel.round.catalog, @cursor)
+      }
 
-pub fn Game.new(seed: u64) -> Game {
+pub fn Game.new(opponent: Opponent, seed: u64) -> Game {
   var rng = random.new(seed)
   duel = Duel.new(edit rng)
-  Game { duel, rng }
+  Game { opponent, duel, rng }
 }
 
 pub fn Game.name_of(self, player: Player) -> Str {
-  if player is :one { "Player 1" } else { "Player 2" }
+  match player {
+    :one => if @opponent is :friend { "Player 1" } else { "You" }
+    :two => @opponent.title()
+  }
+}
+
+pub fn Game.is_computers_turn(self) -> Bool {
+  @opponent is :computer(_) and @duel.round.to_move is :two
 }
 
 pub fn Game.move_cursor(edit self, direction: Direction) {
   claim identical(@duel, old @duel)
 
+  if @is_computers_turn() { return }
   @cursor.filter.tag = neighbor(@cursor.filter.tag, direction)
 }
 
 pub fn Game.switch_mode(edit self) {
   claim identical(@duel, old @duel)
 
+  if @is_computers_turn() { return }
   @cursor.filter.mode = if @cursor.filter.mode is :only { :hide } else { :only }
 }
 
 pub fn Game.turn_department(edit self, steps: Int) {
   claim identical(@duel, old @duel)
 
+  if @is_computers_turn() { return }
   @cursor.department = (@cursor.department + steps).floor_mod(@duel.round.catalog.size)
 }
 
 // Plays the move that's being previewed. If it's illegal, the preview already says why.
-pub fn Game.play_cursor(edit self) { _ = @duel.play(@cursor) }
+pub fn Game.play_cursor(edit self) {
+  if not @duel.play(@cursor) { return }
+  if @opponent is :computer(level) and @duel.round.to_move is :two {
+    if choose_move(level, @duel.round.catalog, edit @rng) is some(reply) { @cursor = reply }
+  }
+}
 
+// The opener can always force a win, so that's never the computer. Between friends it's the loser.
 pub fn Game.start_next_round(edit self) {
-  @duel.start_next_round(edit @rng)
+  winner = @duel.round.winner() else return
+  @duel.start_next_round(if @opponent is :friend { winner.rival() } else { :one }, edit @rng)
   @cursor = first_cursor
 }

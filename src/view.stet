@@ -1,8 +1,9 @@
 // What the screen shows, and what each key does.
 import extra/term_ui as ui
 import extra/tui { Key, Run, Style }
-import ./board { department_tabs, filter_panel, muted, preview_panel, strong }
-import ./game { Game }
+import ./app { App, opponents }
+import ./board { department_tabs, filter_panel, muted, preview_panel, selected, strong }
+import ./game { Game, Opponent }
 import ./round { Player, Turn }
 import ./shop { department_title, filter_name, shop_name }
 import ./tag_grid { Direction }
@@ -11,18 +12,62 @@ import ./tag_grid { Direction }
 const min_columns = 80
 const min_rows = 24
 
+// How long the computer's move is previewed before it's played.
+const computer_pause = 2s
+
+const rules: List<Text> = [
+  "Take turns filtering the shop's catalog, as in \"only red\" or \"hide tin\". A filter must remove at least one good and keep at least one. Whoever has no such filter loses the round.",
+  "Later rounds open more departments. Each turn filters just one of them, and play goes on until they're all done.",
+  "Win three rounds to take the match. Whoever opens a round can always win it, and against the computer that's you.",
+]
+
 // This runs again after every key or timer, so change the state only inside a handler, such as
 // `if ui.is_pressed(…)`.
-pub fn show(edit game: Game) {
+pub fn show(edit app: App) {
   ui.with_size((columns, rows) => {
     if columns < min_columns or rows < min_rows {
       ui.text("Make the window at least {min_columns} by {min_rows}, or press q to quit.")
-    } else {
+    } else if edit app.game is some(game) {
       match_screen(edit game)
+      if ui.is_pressed(:char('m')) { app.game = none }
+    } else {
+      menu_screen(edit app)
     }
   })
 
   if ui.is_pressed(:char('q')) { ui.quit() }
+}
+
+table description(opponent: Opponent) -> Str {
+  :computer(:easy)   => "easy: clicks on anything"
+  :computer(:medium) => "medium: careful, and sharp near the end"
+  :computer(:hard)   => "hard: never gives away a won position"
+  :friend            => "two players at one keyboard"
+}
+
+fn menu_screen(edit app: App) {
+  ui.panel(shop_name, height: :fill, gap: 1, padding: (3, 1), () => {
+    ui.label("L A S T   F I L T E R   W I N S", style: player_style(:one))
+    for paragraph in rules { ui.text(paragraph) }
+    ui.column(
+      () => for row, opponent in opponents {
+        title = if opponent is :friend { "A friend" } else { opponent.title() }
+        is_chosen = row == app.menu_row
+        ui.row(gap: 1, () => {
+          ui.label(
+            "{if is_chosen { "▸" } else { " " }} {title.pad_end(15)}",
+            style: if is_chosen { selected } else { strong },
+          )
+          ui.label(description(opponent), style: muted)
+        })
+      }
+    )
+  })
+
+  if is_pressed_toward(:up) { app.move_in_menu(-1) }
+  if is_pressed_toward(:down) { app.move_in_menu(1) }
+  if ui.is_pressed(:enter) { app.start_game() }
+  key_hints([("↑↓", "opponent"), ("Enter", "start"), ("q", "quit")])
 }
 
 fn match_screen(edit game: Game) {
@@ -32,6 +77,8 @@ fn match_screen(edit game: Game) {
   preview_panel(game.duel.round.catalog, game.cursor)
   if game.duel.round.winner() is some(winner) {
     round_result(edit game, winner)
+  } else if game.is_computers_turn() {
+    computers_turn(edit game)
   } else {
     turn_line(game)
     turn_keys(edit game)
@@ -57,10 +104,23 @@ fn move_text(turn: Turn) -> Text {
   "{filter_name(turn.move.filter)} in {department_title(turn.move.department)}"
 }
 
+fn prompt(game: Game) -> Text {
+  name = game.name_of(game.duel.round.to_move)
+  if game.is_computers_turn() { return "{name} picks {filter_name(game.cursor.filter)}…" }
+  if game.opponent is :friend { "{name} to move" } else { "Your move" }
+}
+
+fn computers_turn(edit game: Game) {
+  turn_line(game)
+  timer = "computer's move {game.duel.round.turns.size}"
+  if ui.after(timer, computer_pause) or ui.is_pressed(:enter) { game.play_cursor() }
+  match_hints([("Enter", "don't wait")])
+}
+
 fn turn_line(game: Game) {
   round = game.duel.round
   ui.row(padding: (1, 0), () => {
-    ui.label("{game.name_of(round.to_move)} to move", style: player_style(round.to_move))
+    ui.label(prompt(game), style: player_style(round.to_move))
     ui.spacer()
     if round.turns.last() is some(turn) {
       ui.label("{game.name_of(turn.player)} played {move_text(turn)}")
@@ -93,19 +153,20 @@ fn turn_keys(edit game: Game) {
 
   var hints: List<(Str, Str)> = [("←↑↓→", "preview"), ("Space", "only/hide"), ("Enter", "play")]
   if game.duel.round.catalog.size > 1 { hints.push(("Tab", "department")) }
-  hints.push(("q", "quit"))
-  key_hints(hints)
+  match_hints(hints)
 }
 
 fn round_result(edit game: Game, winner: Player) {
   is_match_over = game.duel.champion() is not none
   prize = if is_match_over { "match" } else { "round" }
   ui.label(" {game.name_of(winner)} won the {prize}!", style: player_style(winner))
-  if is_match_over { return key_hints([("q", "quit")]) }
+  if is_match_over { return match_hints([]) }
 
   if ui.is_pressed(:char('n')) { game.start_next_round() }
-  key_hints([("n", "next round"), ("q", "quit")])
+  match_hints([("n", "next round")])
 }
+
+fn match_hints(take hints: List<(Str, Str)>) { key_hints(hints + [("m", "menu"), ("q", "quit")]) }
 
 // Lists keys and what they do. Unlike `ui.key_help`, it can give several keys one entry.
 fn key_hints(hints: [(Str, Str)]) {

@@ -1,41 +1,50 @@
 // A Session runs the view with no terminal.
 import ./catalog { Move, legal_moves }
+import ./computer { Level }
 import ./screens { goods_marked, words_of }
+import ./solver { Solver }
 
 const down = "\x1b[B"
 const right = "\x1b[C"
 const shift_tab = "\x1b[Z"
 
-type Seat { game: Game, session: ui.Session }
+type Seat { app: App, session: ui.Session }
 
-fn Seat.new(seed: u64) -> Seat {
-  Seat { game: Game.new(seed), session: ui.Session.new((80, 24)) }
+fn Seat.new() -> Seat { Seat { app: App.new(1), session: ui.Session.new((80, 24)) } }
+
+fn Seat.against(opponent: Opponent) -> Seat {
+  var seat = Seat.new()
+  while opponents[seat.app.menu_row] != opponent { _ = seat.press(down) }
+  _ = seat.press("\r")
+  seat
 }
+
+fn Seat.game(self) -> Game { @app.game else panic("no match has started") }
 
 // Returns the text on the screen after these keys are typed.
 fn Seat.press(edit self, keys: Str) -> Text {
   @session.send_keys(keys)
-  frame = @session.render((edit provider) => with ui.View = edit provider { show(edit @game) })
+  frame = @session.render((edit provider) => with ui.View = edit provider { show(edit @app) })
   frame.text()
 }
 
 // Steers the cursor to a move with the keys, and returns the screen that previews it.
 fn Seat.aim_at(edit self, move: Move) -> Text {
-  while @game.cursor.department != move.department { _ = @press("\t") }
-  if @game.cursor.filter.mode != move.filter.mode { _ = @press(" ") }
+  while @game().cursor.department != move.department { _ = @press("\t") }
+  if @game().cursor.filter.mode != move.filter.mode { _ = @press(" ") }
   for step in 1..=16 {
-    if @game.cursor == move { break }
+    if @game().cursor == move { break }
     _ = @press(if step % 4 == 0 { down } else { right })
   }
 
-  expect @game.cursor == move
+  expect @game().cursor == move
   @press("")
 }
 
-// Plays the first legal move for each side until the round is over.
+// Plays the first legal move on each person's turn until the round is over.
 fn Seat.finish_round(edit self) -> Text {
-  while legal_moves(@game.duel.round.catalog).first() is some(move) {
-    _ = @aim_at(move)
+  while legal_moves(@game().duel.round.catalog).first() is some(move) {
+    if not @game().is_computers_turn() { _ = @aim_at(move) }
     _ = @press("\r")
   }
 
@@ -43,31 +52,31 @@ fn Seat.finish_round(edit self) -> Text {
 }
 
 test "Enter leaves just the goods that the preview showed, and passes the turn" {
-  var seat = Seat.new(1)
+  var seat = Seat.against(:friend)
   preview = seat.press("{down}{right} ")
   expect preview.contains("Kitchen, hide tin: keeps") and preview.contains("Player 1 to move")
 
   screen = seat.press("\r")
   expect goods_marked(preview, "●")
-    == Set.of(seat.game.duel.round.catalog[0].map(good => words_of(good)))
+    == Set.of(seat.game().duel.round.catalog[0].map(good => words_of(good)))
   expect screen.contains("Player 2 to move")
   expect screen.contains("Player 1 played hide tin in Kitchen")
 }
 
 test "an illegal filter isn't played" {
-  var seat = Seat.new(1)
+  var seat = Seat.against(:friend)
   screen = seat.press("\r\r")
-  expect seat.game.duel.round.turns.size == 1
+  expect seat.game().duel.round.turns.size == 1
   expect screen.contains("removes nothing") and screen.contains("Player 2 to move")
 }
 
 test "the vi keys move the cursor too" {
-  var seat = Seat.new(1)
+  var seat = Seat.against(:friend)
   expect seat.press("jjllkh").contains("only tin")
 }
 
 test "the second round has two departments, and Tab goes around them" {
-  var seat = Seat.new(1)
+  var seat = Seat.against(:friend)
   expect seat.press("n").contains("Round 1")
   expect seat.finish_round().contains("won the round!")
   expect seat.press("n").contains("Round 2")
@@ -77,10 +86,67 @@ test "the second round has two departments, and Tab goes around them" {
 }
 
 test "a window that's too small says so, and no move is played unseen" {
-  var seat = Seat.new(1)
+  var seat = Seat.against(:friend)
   seat.session.resize(each((79, 24), (80, 23)))
   expect seat.press("\r").contains("Make the window at least 80 by 24")
-  expect seat.game.duel.round.turns.is_empty()
+  expect seat.game().duel.round.turns.is_empty()
   _ = seat.press("q")
   expect seat.session.has_quit()
+}
+
+test "the menu has the rules and every opponent, and m goes back to it" {
+  var seat = Seat.new()
+  menu = seat.press("")
+  for text in [
+    "keep at least one", "▸ Window Shopper", "Bargain Hunter", "Head Buyer", "A friend",
+  ] {
+    expect menu.contains(text)
+  }
+
+  expect seat.press("jj\r").contains("You 0 : 0 Head Buyer")
+  expect seat.press("m").contains("▸ Head Buyer")
+}
+
+test "the computer previews its move, which no key can change, and then plays it" {
+  var seat = Seat.against(:computer(each(Level.all))), solver = Solver.new()
+
+  // After a winning move, no reply can end the round.
+  _ = seat.aim_at(solver.winning_moves(seat.game().duel.round.catalog)[0])
+  preview = seat.press("\r")
+  expect preview.contains(" picks ")
+  expect seat.press("{down}{right} \t") == preview
+
+  seat.session.advance(computer_pause)
+  expect seat.press("").contains("Your move")
+  expect goods_marked(preview, "●")
+    == Set.of(seat.game().duel.round.catalog[0].map(good => words_of(good)))
+}
+
+test "the loser opens the next round between friends" {
+  var seat = Seat.against(:friend)
+  for _ in 0..2 {
+    loser = if seat.finish_round().contains("Player 1 won") { "Player 2" } else { "Player 1" }
+    expect seat.press("n").contains("{loser} to move")
+  }
+}
+
+test "perfect play beats the hardest opponent, and careless play doesn't" {
+  var seat = Seat.against(:computer(:hard)), solver = Solver.new()
+  for _ in 0..2 {
+    while solver.winning_moves(seat.game().duel.round.catalog).first() is some(move) {
+      _ = seat.aim_at(move)
+      _ = seat.press("\r\r")
+    }
+
+    expect seat.press("").contains("You won the round!")
+    expect seat.press("n").contains("Your move")
+  }
+
+  for _ in 0..2 {
+    expect seat.finish_round().contains("Head Buyer won the round!")
+    expect seat.press("n").contains("Your move")
+  }
+
+  expect seat.finish_round().contains("Head Buyer won the match!")
+  expect seat.press("n").contains("You 2 : 3 Head Buyer")
 }
