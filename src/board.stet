@@ -3,6 +3,7 @@ import extra/term_ui as ui
 import extra/tui { Frame, Run, Style }
 import ./catalog { Catalog, Move }
 import ./goods { Color, Good, Mode, Preview, Tag, legal_filters }
+import ./round { Player }
 import ./shop { article_name, department_title, filter_name, tag_name }
 import ./tag_grid { Facet }
 
@@ -18,6 +19,10 @@ table ink(color: Color) -> tui.Color {
   :blue  => :numbered(33)  // A terminal's own blue is often too dark to read.
   :green => :green
   :gold  => :yellow
+}
+
+pub fn player_style(player: Player) -> Style {
+  Style { bold: true, color: if player is :one { :cyan } else { :magenta } }
 }
 
 // Lists the departments with their stock. One that has no legal filter left is marked as done.

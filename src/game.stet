@@ -4,6 +4,7 @@ import ./catalog { Move }
 import ./computer { Level, choose_move }
 import ./duel { Duel }
 import ./goods { Filter }
+import ./review { Review }
 import ./round { Player }
 import ./solver { can_force_win, is_winning }
 import ./tag_grid { Direction, neighbor }
@@ -26,6 +27,8 @@ pub type Game {
   // The move that's being previewed, which needn't be legal. On the computer's turn, it's the move
   // that the computer is about to play.
   pub readonly cursor: Move = first_cursor,
+  // This is there from the end of a round until the next one starts.
+  pub review: Review? = none,
   rng: Rng,
 }
   // Whatever keys are pressed, the hardest opponent's next move keeps any win that it has.
@@ -76,6 +79,7 @@ pub fn Game.turn_department(edit self, steps: Int) {
 // Plays the move that's being previewed. If it's illegal, the preview already says why.
 pub fn Game.play_cursor(edit self) {
   if not @duel.play(@cursor) { return }
+  if @duel.round.winner() is not none { @review = Review.new(@duel.round) }
   if @opponent is :computer(level) and @duel.round.to_move is :two {
     if choose_move(level, @duel.round.catalog, edit @rng) is some(reply) { @cursor = reply }
   }
@@ -84,6 +88,9 @@ pub fn Game.play_cursor(edit self) {
 // The opener can always force a win, so that's never the computer. Between friends it's the loser.
 pub fn Game.start_next_round(edit self) {
   winner = @duel.round.winner() else return
+  if @duel.champion() is not none { return }
+
   @duel.start_next_round(if @opponent is :friend { winner.rival() } else { :one }, edit @rng)
   @cursor = first_cursor
+  @review = none
 }

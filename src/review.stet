@@ -46,7 +46,7 @@ pub data Note { verdict: Verdict, winning_moves: List<Move> }
 // A note on each turn of a round, and the place that the players have browsed to.
 pub type Review {
   pub readonly notes: List<Note>,
-  pub readonly losing_turn: Size?,
+  pub readonly lost_at: Size?,
   pub readonly turn: Size,
   // Which of that turn's winning moves is being previewed, in place of the one that was played.
   pub readonly alternative: Size? = none,
@@ -56,11 +56,11 @@ pub type Review {
 pub fn Review.new(round: Round) -> Review {
   require round.winner() is not none, not round.turns.is_empty()
 
-  losing = losing_turn(round)
+  lost_at = losing_turn(round)
   var solver = Solver.new(), notes = List<Note>()
   for at, turn in round.turns {
     winning_moves = solver.winning_moves(turn.before)
-    verdict: Verdict = if at == losing {
+    verdict: Verdict = if at == lost_at {
       :lost_the_round
     } else if winning_moves.has(turn.move) {
       :kept_the_win
@@ -73,7 +73,7 @@ pub fn Review.new(round: Round) -> Review {
     notes.push(Note { verdict, winning_moves })
   }
 
-  Review { notes, losing_turn: losing, turn: notes.size - 1 }
+  Review { notes, lost_at, turn: notes.size - 1 }
 }
 
 // Stops at the first and last moves.
@@ -83,7 +83,7 @@ pub fn Review.browse(edit self, turns: Int) {
 }
 
 pub fn Review.go_to_losing_turn(edit self) {
-  @turn = @losing_turn else return
+  @turn = @lost_at else return
   @alternative = none
 }
 

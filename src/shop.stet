@@ -1,4 +1,5 @@
 // What the shop calls its departments, goods and filters. None of this affects the rules.
+import ./catalog { Move }
 import ./goods { Filter, Good, Purpose, Tag }
 
 pub const shop_name = "Quibble & Daughters"
@@ -47,6 +48,10 @@ pub fn tag_name(tag: Tag) -> Str {
 }
 
 pub fn filter_name(filter: Filter) -> Text { "{filter.mode.name} {tag_name(filter.tag)}" }
+
+pub fn move_name(move: Move) -> Text {
+  "{filter_name(move.filter)} in {department_title(move.department)}"
+}
 
 expect filter_name(Filter { mode: :hide, tag: :material(:tin) }) == "hide tin"
 

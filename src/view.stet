@@ -1,11 +1,13 @@
 // What the screen shows, and what each key does.
 import extra/term_ui as ui
-import extra/tui { Key, Run, Style }
 import ./app { App, opponents }
-import ./board { department_tabs, filter_panel, muted, preview_panel, selected, strong }
+import ./board {
+  department_tabs, filter_panel, muted, player_style, preview_panel, selected, strong,
+}
+import ./controls { is_pressed_toward, key_hints, match_hints }
 import ./game { Game, Opponent }
-import ./round { Player, Turn }
-import ./shop { department_title, filter_name, shop_name }
+import ./review_view { review_screen }
+import ./shop { filter_name, move_name, shop_name }
 import ./tag_grid { Direction }
 
 // The largest shelf has to fit, or a preview would leave goods out.
@@ -72,21 +74,17 @@ fn menu_screen(edit app: App) {
 
 fn match_screen(edit game: Game) {
   score_line(game)
+  if game.review is not none { return review_screen(edit game) }
+
   department_tabs(game.duel.round.catalog, game.cursor.department)
   filter_panel(game.duel.round.catalog, game.cursor)
   preview_panel(game.duel.round.catalog, game.cursor)
-  if game.duel.round.winner() is some(winner) {
-    round_result(edit game, winner)
-  } else if game.is_computers_turn() {
+  if game.is_computers_turn() {
     computers_turn(edit game)
   } else {
     turn_line(game)
     turn_keys(edit game)
   }
-}
-
-fn player_style(player: Player) -> Style {
-  Style { bold: true, color: if player is :one { :cyan } else { :magenta } }
 }
 
 fn score_line(game: Game) {
@@ -98,10 +96,6 @@ fn score_line(game: Game) {
     ui.label(" {game.duel.score(:one)} : {game.duel.score(:two)} ", style: strong)
     ui.label(game.name_of(:two), style: player_style(:two))
   })
-}
-
-fn move_text(turn: Turn) -> Text {
-  "{filter_name(turn.move.filter)} in {department_title(turn.move.department)}"
 }
 
 fn prompt(game: Game) -> Text {
@@ -123,22 +117,9 @@ fn turn_line(game: Game) {
     ui.label(prompt(game), style: player_style(round.to_move))
     ui.spacer()
     if round.turns.last() is some(turn) {
-      ui.label("{game.name_of(turn.player)} played {move_text(turn)}")
+      ui.label("{game.name_of(turn.player)} played {move_name(turn.move)}")
     }
   })
-}
-
-// The arrow for a direction, and its letter in vi.
-table keys_for(direction: Direction) -> (Key, Key) {
-  :up    => (:up, :char('k'))
-  :down  => (:down, :char('j'))
-  :left  => (:left, :char('h'))
-  :right => (:right, :char('l'))
-}
-
-fn is_pressed_toward(direction: Direction) -> Bool {
-  (arrow, letter) = keys_for(direction)
-  ui.is_pressed(arrow) or ui.is_pressed(letter)
 }
 
 fn turn_keys(edit game: Game) {
@@ -154,27 +135,4 @@ fn turn_keys(edit game: Game) {
   var hints: List<(Str, Str)> = [("←↑↓→", "preview"), ("Space", "only/hide"), ("Enter", "play")]
   if game.duel.round.catalog.size > 1 { hints.push(("Tab", "department")) }
   match_hints(hints)
-}
-
-fn round_result(edit game: Game, winner: Player) {
-  is_match_over = game.duel.champion() is not none
-  prize = if is_match_over { "match" } else { "round" }
-  ui.label(" {game.name_of(winner)} won the {prize}!", style: player_style(winner))
-  if is_match_over { return match_hints([]) }
-
-  if ui.is_pressed(:char('n')) { game.start_next_round() }
-  match_hints([("n", "next round")])
-}
-
-fn match_hints(take hints: List<(Str, Str)>) { key_hints(hints + [("m", "menu"), ("q", "quit")]) }
-
-// Lists keys and what they do. Unlike `ui.key_help`, it can give several keys one entry.
-fn key_hints(hints: [(Str, Str)]) {
-  var runs = List<Run>()
-  for (key, action) in hints {
-    runs.push(Run { text: " {key}", style: strong })
-    runs.push(Run { text: " {action} ", style: muted })
-  }
-
-  ui.styled_text(runs, wraps: false)
 }

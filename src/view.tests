@@ -1,9 +1,11 @@
 // A Session runs the view with no terminal.
 import ./catalog { Move, legal_moves }
 import ./computer { Level }
+import ./review { losing_turn }
 import ./screens { goods_marked, words_of }
 import ./solver { Solver }
 
+const up = "\x1b[A"
 const down = "\x1b[B"
 const right = "\x1b[C"
 const shift_tab = "\x1b[Z"
@@ -149,4 +151,56 @@ test "perfect play beats the hardest opponent, and careless play doesn't" {
 
   expect seat.finish_round().contains("Head Buyer won the match!")
   expect seat.press("n").contains("You 2 : 3 Head Buyer")
+}
+
+test "after a round, b goes back to the move that lost it, and shows what would have won" {
+  var seat = Seat.against(:computer(:hard))
+  ending = seat.finish_round()
+  round = seat.game().duel.round
+  at = losing_turn(round) else panic("the opener always has a win")
+  expect ending.contains("Head Buyer won the round! Move {at + 1} lost it")
+  expect ending.contains("keeps 1, removes")
+
+  mistake = seat.press("b")
+  expect mistake.lines()
+    .any(line => line.contains("▸ {at + 1}.  You") and line.contains("lost the round"))
+  expect goods_marked(mistake, "●")
+    == Set.of(round.turns[at + 1].before[0].map(good => words_of(good)))
+
+  var solver = Solver.new()
+  better = solver.winning_moves(round.turns[at].before)[0]
+  alternative = seat.press(right)
+  expect alternative.contains("Instead, {move_name(better)} wins")
+  expect alternative.contains("Kitchen, {filter_name(better.filter)}: keeps")
+  expect seat.game().duel.round == round
+}
+
+test "every move of a long round can be browsed" {
+  var seat = Seat.against(:friend)
+  for _ in 0..2 {
+    _ = seat.finish_round()
+    _ = seat.press("n")
+  }
+
+  var screen = seat.finish_round()
+  turns = seat.game().duel.round.turns
+  expect turns.size > 4
+  for at, turn in reverse turns {
+    expect screen.lines()
+      .any(line => line.contains("▸ {at + 1}.") and line.contains(move_name(turn.move)))
+    screen = seat.press(up)
+  }
+}
+
+test "whatever keys are pressed, the review is there just when the round is over" (
+  seed: u64,
+  choices: [u8; 60],
+) {
+  var seat = Seat { app: App.new(seed), session: ui.Session.new((80, 24)) }
+  _ = seat.press("j".repeat(choices[0] % 4) + "\r")
+  keys = [up, down, right, "h", " ", "\t", "\r", "j\r", "l\r", "\t\r", "b", "n"]
+  for choice in choices {
+    screen = seat.press(keys[choice % keys.size])
+    expect screen.contains("↑↓ browse") == legal_moves(seat.game().duel.round.catalog).is_empty()
+  }
 }

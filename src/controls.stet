@@ -1,0 +1,33 @@
+// The keys that several screens share, and the line that lists a screen's keys.
+import extra/term_ui as ui
+import extra/tui { Key, Run }
+import ./board { muted, strong }
+import ./tag_grid { Direction }
+
+// The arrow for a direction, and its letter in vi.
+table keys_for(direction: Direction) -> (Key, Key) {
+  :up    => (:up, :char('k'))
+  :down  => (:down, :char('j'))
+  :left  => (:left, :char('h'))
+  :right => (:right, :char('l'))
+}
+
+pub fn is_pressed_toward(direction: Direction) -> Bool {
+  (arrow, letter) = keys_for(direction)
+  ui.is_pressed(arrow) or ui.is_pressed(letter)
+}
+
+pub fn match_hints(take hints: List<(Str, Str)>) {
+  key_hints(hints + [("m", "menu"), ("q", "quit")])
+}
+
+// Lists keys and what they do. Unlike `ui.key_help`, it can give several keys one entry.
+pub fn key_hints(hints: [(Str, Str)]) {
+  var runs = List<Run>()
+  for (key, action) in hints {
+    runs.push(Run { text: " {key}", style: strong })
+    runs.push(Run { text: " {action} ", style: muted })
+  }
+
+  ui.styled_text(runs, wraps: false)
+}

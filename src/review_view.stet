@@ -1,0 +1,91 @@
+// The screen after a round, on which the players browse its moves.
+import extra/term_ui as ui
+import extra/tui { Style }
+import ./board { department_tabs, muted, player_style, preview_panel, selected }
+import ./controls { is_pressed_toward, match_hints }
+import ./game { Game }
+import ./review { Review, Verdict }
+import ./shop { move_name }
+
+// The list takes the place of the filter grid, and is as tall.
+const listed_turns = 4
+
+table remark(verdict: Verdict) -> (Str, Style) {
+  :kept_the_win   => ("a winning move", Style { color: :green })
+  :missed_a_win   => ("missed a win", Style { color: :yellow })
+  :lost_the_round => ("lost the round", Style { color: :red, bold: true })
+  :had_no_win     => ("had no winning move", muted)
+}
+
+pub fn review_screen(edit game: Game) {
+  review = game.review else return
+  turn = game.duel.round.turns[review.turn]
+  move = review.alternative_move() else turn.move
+  department_tabs(turn.before, move.department)
+  turn_list(game, review)
+  preview_panel(turn.before, move)
+  result_line(game, review)
+  review_keys(edit game)
+}
+
+fn turn_list(game: Game, review: Review) {
+  count = review.notes.size
+  first = max(min(review.turn - 1, count - listed_turns), 0)
+  title = "Move {review.turn + 1} of {count}"
+  ui.panel(title, height: :fixed(listed_turns + 2), padding: (1, 0), () => {
+    for at in first..min(first + listed_turns, count) { turn_row(game, review, at) }
+  })
+}
+
+fn turn_row(game: Game, review: Review, at: Size) {
+  turn = game.duel.round.turns[at]
+  is_current = at == review.turn
+  (text, style) = remark(review.notes[at].verdict)
+  ui.row(gap: 1, () => {
+    ui.label("{if is_current { "▸" } else { " " }} {at + 1}.", width: :fixed(5))
+    ui.label(game.name_of(turn.player), style: player_style(turn.player), width: :fixed(15))
+    move_style = if is_current and review.alternative is none { selected } else { Style {} }
+    ui.label(move_name(turn.move), style: move_style, width: :fixed(25))
+    ui.label(text, style: style)
+  })
+}
+
+// Says who won and why, or else which alternative is being previewed.
+fn result_line(game: Game, review: Review) {
+  if review.alternative_move() is some(move) {
+    choices = review.notes[review.turn].winning_moves.size.with_noun("move", "moves")
+    return ui.label(" Instead, {move_name(move)} wins ({choices} would).", style: Style {
+      color: :green,
+      bold: true,
+    })
+  }
+
+  winner = game.duel.round.winner() else panic("only a finished round is reviewed")
+  prize = if game.duel.champion() is none { "round" } else { "match" }
+  cause = match review.lost_at {
+    some(at) => "Move {at + 1} lost it."
+    none => "Not one slip, from start to finish."
+  }
+
+  ui.row(gap: 1, padding: (1, 0), () => {
+    ui.label("{game.name_of(winner)} won the {prize}!", style: player_style(winner))
+    ui.label(cause)
+  })
+}
+
+fn review_keys(edit game: Game) {
+  edit review = game.review else return
+  if is_pressed_toward(:up) { review.browse(-1) }
+  if is_pressed_toward(:down) { review.browse(1) }
+  if is_pressed_toward(:left) { review.turn_alternative(-1) }
+  if is_pressed_toward(:right) { review.turn_alternative(1) }
+  if ui.is_pressed(:char('b')) { review.go_to_losing_turn() }
+
+  var hints: List<(Str, Str)> = [("↑↓", "browse")]
+  if review.lost_at is not none { hints.push(("b", "losing move")) }
+  if not review.notes[review.turn].winning_moves.is_empty() { hints.push(("←→", "winning moves")) }
+  if game.duel.champion() is none { hints.push(("n", "next round")) }
+  match_hints(hints)
+
+  if ui.is_pressed(:char('n')) { game.start_next_round() }
+}
