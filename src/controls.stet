@@ -18,7 +18,7 @@ pub fn is_pressed_toward(direction: Direction) -> Bool {
 }
 
 pub fn match_hints(take hints: List<(Str, Str)>) {
-  key_hints(hints + [("m", "menu"), ("q", "quit")])
+  key_hints(hints + [("Esc", "menu"), ("q", "quit")])
 }
 
 // Lists keys and what they do. Unlike `ui.key_help`, it can give several keys one entry.

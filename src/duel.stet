@@ -6,9 +6,14 @@ import ./round { Player, Round }
 
 pub const rounds_to_win = 3
 
-pub type Duel { pub readonly round: Round, earlier_winners: List<Player> = [] }
+pub type Duel { pub readonly round: Round, earlier_winners: List<Player> = [], dealer: Rng }
 
-pub fn Duel.new(edit rng: Rng) -> Duel { Duel { round: Round.new(deal(:first, edit rng), :one) } }
+// The seed decides every round's catalog, whatever moves are played.
+pub fn Duel.new(seed: u64) -> Duel {
+  var dealer = random.new(seed)
+  round = Round.new(deal(:first, edit dealer), :one)
+  Duel { round, dealer }
+}
 
 pub fn Duel.round_number(self) -> Int { @earlier_winners.size + 1 }
 
@@ -24,10 +29,10 @@ pub fn Duel.champion(self) -> Player? {
 pub fn Duel.play(edit self, move: Move) -> Bool { @round.play(move) }
 
 // Does nothing unless the round is over and the match isn't.
-pub fn Duel.start_next_round(edit self, opener: Player, edit rng: Rng) {
+pub fn Duel.start_next_round(edit self, opener: Player) {
   winner = @round.winner() else return
   if @champion() is not none { return }
 
   @earlier_winners.push(winner)
-  @round = Round.new(deal(Stage.all[@earlier_winners.size], edit rng), opener)
+  @round = Round.new(deal(Stage.all[@earlier_winners.size], edit @dealer), opener)
 }

@@ -40,7 +40,7 @@ pub type Game {
 
 pub fn Game.new(opponent: Opponent, seed: u64) -> Game {
   var rng = random.new(seed)
-  duel = Duel.new(edit rng)
+  duel = Duel.new(rng.next())
   Game { opponent, duel, rng }
 }
 
@@ -90,7 +90,7 @@ pub fn Game.start_next_round(edit self) {
   winner = @duel.round.winner() else return
   if @duel.champion() is not none { return }
 
-  @duel.start_next_round(if @opponent is :friend { winner.rival() } else { :one }, edit @rng)
+  @duel.start_next_round(if @opponent is :friend { winner.rival() } else { :one })
   @cursor = first_cursor
   @review = none
 }

@@ -31,7 +31,7 @@ pub fn show(edit app: App) {
       ui.text("Make the window at least {min_columns} by {min_rows}, or press q to quit.")
     } else if edit app.game is some(game) {
       match_screen(edit game)
-      if ui.is_pressed(:char('m')) { app.game = none }
+      if ui.is_pressed(:escape) { app.game = none }
     } else {
       menu_screen(edit app)
     }

@@ -96,7 +96,7 @@ test "a window that's too small says so, and no move is played unseen" {
   expect seat.session.has_quit()
 }
 
-test "the menu has the rules and every opponent, and m goes back to it" {
+test "the menu has the rules and every opponent, and Esc goes back to it" {
   var seat = Seat.new()
   menu = seat.press("")
   for text in [
@@ -106,7 +106,7 @@ test "the menu has the rules and every opponent, and m goes back to it" {
   }
 
   expect seat.press("jj\r").contains("You 0 : 0 Head Buyer")
-  expect seat.press("m").contains("▸ Head Buyer")
+  expect seat.press("\x1b").contains("▸ Head Buyer")
 }
 
 test "the computer previews its move, which no key can change, and then plays it" {
