@@ -1,6 +1,6 @@
 // A match at the keyboard: the filter under the cursor, and what the players can do with it.
 import random { Rng }
-import ./catalog { Move }
+import ./catalog { Move, allows }
 import ./computer { Level, choose_move }
 import ./duel { Duel }
 import ./goods { Filter }
@@ -78,6 +78,17 @@ pub fn Game.turn_department(edit self, steps: Int) {
 
 // Plays the move that's being previewed. If it's illegal, the preview already says why.
 pub fn Game.play_cursor(edit self) {
+  spec before = (old @duel).round.catalog
+  spec move = old @cursor
+  claim if not allows(before, move) { identical(self, old self) }
+
+  // The move leaves just what its preview kept, and the other departments as they were.
+  claim if allows(before, move) {
+    @duel.round.catalog
+        == before.with_item_at(move.department, move.filter.preview(before[move.department]).kept)
+      and @duel.round.to_move != old @duel.round.to_move
+  }
+
   if not @duel.play(@cursor) { return }
   if @duel.round.winner() is not none { @review = Review.new(@duel.round) }
   if @opponent is :computer(level) and @duel.round.to_move is :two {
