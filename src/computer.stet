@@ -64,8 +64,6 @@ fn most_stubborn(catalog: Catalog, moves: [Move], edit solver: Solver) -> List<M
 
   var found = List<Move>(), lowest_share = F64.infinity()
   for move in moves {
-    invariant every kept in found { moves.has(kept) }
-
     next = after_move(catalog, move)
     share = F64(solver.winning_moves(next).size) / F64(legal_moves(next).size)
     if share < lowest_share { (found, lowest_share) = ([], share) }

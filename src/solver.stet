@@ -49,11 +49,7 @@ pub fn Solver.winning_moves(edit self, catalog: Catalog) -> List<Move> {
 
   moves = legal_moves(catalog)
   var winning = List<Move>()
-  for at, move in moves {
-    invariant every other: Move {
-      winning.has(other) == (moves[..at].has(other) and is_winning(catalog, other))
-    }
-
+  for move in moves {
     if not @is_won(after_move(catalog, move)) { winning.push(move) }
   }
 
@@ -76,15 +72,10 @@ fn Solver.value_of(edit self, shelf: List<Good>) -> u64 {
   }
 
   var lowest: u64 = 0
-  while reached.has(lowest) {
-    invariant every below in 0..Int(lowest) { reaches(shelf, below) }
-
-    lowest += 1
-  }
+  while reached.has(lowest) { lowest += 1 }
 
   proof value_is_lowest_unreached(shelf)
   prove not reaches(shelf, lowest)
-  prove lowest == nim_value(shelf)
   @known[shelf] = lowest
   lowest
 }

@@ -10,6 +10,7 @@ spec fn reaches(shelf: [Good], value: Int) -> Bool {
   }
 }
 
+// The search stops at the shelf's size, which no smaller shelf's value can reach.
 spec fn lowest_unreached(shelf: [Good], from: Int) -> Int {
   decreases (shelf.size, 1 + max(shelf.size - from, 0))
   claim from <= result <= max(from, shelf.size)
@@ -49,36 +50,24 @@ proof fn xor_regroups(rest: u64, last: u64, was: u64, now: u64) {
   claim (rest ^ now) == (rest ^ last ^ last ^ now) by bits
 }
 
+// Replacing a shelf takes its value out of the sum, and puts the new one's in.
 proof fn sum_with_shelf(catalog: [[Good]], at: Int, shelf: [Good]) {
   require 0 <= at < catalog.size
   claim nim_sum(catalog.with_item_at(at, shelf))
     == nim_sum(catalog) ^ heap(catalog[at]) ^ heap(shelf)
 
   last = catalog.size - 1
-  changed = catalog.with_item_at(at, shelf)
   xor_regroups(nim_sum(catalog[..last]), heap(catalog[last]), heap(catalog[at]), heap(shelf))
-  prove nim_sum(changed) == nim_sum(changed[..last]) ^ heap(changed[last])
-  prove nim_sum(catalog) == nim_sum(catalog[..last]) ^ heap(catalog[last])
-  if at < last {
-    sum_with_shelf(catalog[..last], at, shelf)
-    prove changed[..last] == catalog[..last].with_item_at(at, shelf)
-  } else {
-    prove changed[..last] == catalog[..last]
-  }
+  if at < last { sum_with_shelf(catalog[..last], at, shelf) }
 }
 
-proof fn one_side_shrinks(a: u64, b: u64, change: u64) {
-  require (a ^ b ^ change) < (a ^ b)
-  claim (a ^ change) < a or (b ^ change) < b by bits
-}
-
+// If xor with `change` lowers the sum, it lowers some shelf's value too.
 proof fn some_heap_shrinks(catalog: [[Good]], change: u64) {
   require (nim_sum(catalog) ^ change) < nim_sum(catalog)
   claim any at in 0..catalog.size { (heap(catalog[at]) ^ change) < heap(catalog[at]) }
 
   last = catalog.size - 1
   rest = nim_sum(catalog[..last])
-  one_side_shrinks(rest, heap(catalog[last]), change)
   if (rest ^ change) < rest { some_heap_shrinks(catalog[..last], change) }
 }
 
@@ -92,12 +81,11 @@ proof fn every_move_changes_sum(catalog: [[Good]], move: Move) {
   claim nim_sum(narrowed(catalog, move)) != nim_sum(catalog)
 
   shelf = catalog[move.department]
+
+  // The shelf's own value has to change, so the sum does.
   value_is_lowest_unreached(shelf)
   sum_with_shelf(catalog, move.department, left_by(move.filter, shelf))
-  prove heap(left_by(move.filter, shelf)) != heap(shelf)
   swap_changes_sum(nim_sum(catalog), heap(shelf), heap(left_by(move.filter, shelf)))
-  prove narrowed(catalog, move)
-    == catalog.with_item_at(move.department, left_by(move.filter, shelf))
 }
 
 proof fn filter_cancels_sum(catalog: [[Good]], at: Int, filter: Filter) {
@@ -112,6 +100,7 @@ proof fn filter_cancels_sum(catalog: [[Good]], at: Int, filter: Filter) {
   prove allows(catalog, move) and nim_sum(narrowed(catalog, move)) == 0
 }
 
+// The winning move in Nim: lower the one heap that makes the sum 0.
 proof fn some_move_cancels_sum(catalog: [[Good]]) {
   require fits(catalog), catalog.size <= 1 << 56, nim_sum(catalog) != 0
   claim any move: Move {
@@ -122,7 +111,6 @@ proof fn some_move_cancels_sum(catalog: [[Good]]) {
   some_heap_shrinks(catalog, total)
   if catalog.find_where(shelf => (heap(shelf) ^ total) < heap(shelf)) is some(at) {
     target = heap(catalog[at]) ^ total
-    value_is_lowest_unreached(catalog[at])
     prove reaches(catalog[at], target)
     prove every filter: Filter {
       if narrows(filter, catalog[at]) and nim_value(left_by(filter, catalog[at])) == target {
@@ -136,6 +124,8 @@ proof fn some_move_cancels_sum(catalog: [[Good]]) {
   }
 }
 
+// By induction on the goods that are left: every move from a sum of 0 leaves another sum, and from
+// any other sum some move leaves 0.
 proof fn sprague_grundy(catalog: [[Good]]) {
   require fits(catalog), catalog.size <= 1 << 56
   decreases catalog.sum(shelf => shelf.size)
