@@ -12,3 +12,14 @@
 4. The hardest opponent never gives away a won position.
 5. The move that I'm told lost the game really did: I could force a win before it, and never after it.
 6. Whoever opens a round can win it, even against perfect play.
+
+## Other rules
+- The five rounds have 1 department of 24 goods, 2 of 16, 3 of 12, 3 of 16 and 4 of 12.
+- No two goods in a department have all the same tags, and each tag starts on at least two of them, so no first move finishes a department.
+- Against the computer, the person opens every round. Between friends, Player 1 opens the first, and a round's loser opens the next.
+- An illegal filter can be previewed, and the preview says why it can't be played.
+- Every computer opponent ends the round when it can. Otherwise the Window Shopper plays at random, and the Bargain Hunter avoids losing on the next move, and plays perfectly once the shop has 10 goods or fewer.
+- In a lost position, the Head Buyer avoids losing on the next move, and then leaves the smallest share of winning replies.
+- The computer's move is previewed for two seconds before it's played. Enter skips the wait.
+- In a window that's too small, the match waits and only q works.
+- Nothing is saved. Esc and q abandon a match without asking.
