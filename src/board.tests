@@ -3,7 +3,7 @@ import ./catalog { after_move }
 import ./deal { deal }
 import ./goods { Filter, all_tags }
 import ./samples { blue_tin, hide, only, red_tin, square }
-import ./screens { goods_marked, words_of }
+import ./screens { goods_marked, listing }
 
 // Draws the board in the room that it has on an 80 by 24 screen.
 fn drawn(catalog: Catalog, move: Move) -> Text {
@@ -25,9 +25,8 @@ test "the screen shows just what each filter would leave of the largest shelf" {
       move = Move { department: 0, filter: Filter { mode, tag } }
       left = after_move(catalog, move)[0]
       screen = drawn(catalog, move)
-      expect goods_marked(screen, "●") == Set.of(left.map(good => words_of(good)))
-      expect goods_marked(screen, "×")
-        == Set.of(catalog[0].filter(good => not left.has(good)).map(good => words_of(good)))
+      expect goods_marked(screen, "●") == listing(0, left)
+      expect goods_marked(screen, "×") == listing(0, catalog[0].filter(good => not left.has(good)))
     }
   }
 }

@@ -2,9 +2,7 @@
 // a good is a list of words, and the search tries every move in every department.
 import ./goods { Good }
 
-type Words = List<Text>
-
-fn words_of(good: Good) -> Words {
+pub fn words_of(good: Good) -> List<Text> {
   [good.color.name, good.material.name, good.scale.name, good.purpose.name]
 }
 

@@ -1,8 +1,9 @@
 // A Session runs the view with no terminal.
-import ./catalog { Move, legal_moves }
+import ./catalog { Move, after_move, legal_moves }
 import ./computer { Level }
+import ./goods { Filter, Mode, all_tags }
 import ./review { losing_turn }
-import ./screens { goods_marked, words_of }
+import ./screens { expect_preview, goods_marked, listing }
 import ./solver { Solver }
 
 const up = "\x1b[A"
@@ -12,10 +13,12 @@ const shift_tab = "\x1b[Z"
 
 type Seat { app: App, session: ui.Session }
 
-fn Seat.new() -> Seat { Seat { app: App.new(1), session: ui.Session.new((80, 24)) } }
+fn Seat.new(seed: u64 = 1) -> Seat {
+  Seat { app: App.new(seed), session: ui.Session.new((80, 24)) }
+}
 
-fn Seat.against(opponent: Opponent) -> Seat {
-  var seat = Seat.new()
+fn Seat.against(opponent: Opponent, seed: u64 = 1) -> Seat {
+  var seat = Seat.new(seed)
   while opponents[seat.app.menu_row] != opponent { _ = seat.press(down) }
   _ = seat.press("\r")
   seat
@@ -59,10 +62,51 @@ test "Enter leaves just the goods that the preview showed, and passes the turn" 
   expect preview.contains("Kitchen, hide tin: keeps") and preview.contains("Player 1 to move")
 
   screen = seat.press("\r")
-  expect goods_marked(preview, "●")
-    == Set.of(seat.game().duel.round.catalog[0].map(good => words_of(good)))
+  expect goods_marked(preview, "●") == listing(0, seat.game().duel.round.catalog[0])
   expect screen.contains("Player 2 to move")
   expect screen.contains("Player 1 played hide tin in Kitchen")
+}
+
+test "the whole screen has room for every good of the first round, under every filter" {
+  var seat = Seat.against(each(opponents))
+  seat.session.resize(each((80, 24), (81, 25), (200, 60)))
+  catalog = seat.game().duel.round.catalog
+  expect catalog[0].size == 24
+  for mode in Mode.all {
+    for tag in all_tags {
+      move = Move { department: 0, filter: Filter { mode, tag } }
+      expect_preview(seat.aim_at(move), catalog, move)
+    }
+  }
+}
+
+test "the computer's turn has room for the most goods that a first move can leave" {
+  var seat = Seat.against(:computer(:easy), seed: 7)
+  start = seat.game().duel.round.catalog
+  gentlest =
+    legal_moves(start).max_by(move => after_move(start, move)[0].size) else panic("no move")
+  _ = seat.aim_at(gentlest)
+  screen = seat.press("\r")
+  expect screen.contains(" picks ") and seat.game().duel.round.catalog[0].size == 22
+  expect_preview(screen, seat.game().duel.round.catalog, seat.game().cursor)
+}
+
+test "on every turn of a match, the screen previews the move that Enter then plays" {
+  var seat = Seat.against(each(opponents))
+  while seat.game().duel.champion() is none {
+    while legal_moves(seat.game().duel.round.catalog).last() is some(choice) {
+      if not seat.game().is_computers_turn() { _ = seat.aim_at(choice) }
+      (before, move, screen) = (seat.game().duel.round.catalog, seat.game().cursor, seat.press(""))
+      expect_preview(screen, before, move)
+      expect screen.lines()[23].ends_with("q quit")
+
+      _ = seat.press("\r")
+      left = seat.game().duel.round.catalog[move.department]
+      expect goods_marked(screen, "●") == listing(move.department, left)
+    }
+
+    _ = seat.press("n")
+  }
 }
 
 test "an illegal filter isn't played" {
@@ -120,8 +164,7 @@ test "the computer previews its move, which no key can change, and then plays it
 
   seat.session.advance(computer_pause)
   expect seat.press("").contains("Your move")
-  expect goods_marked(preview, "●")
-    == Set.of(seat.game().duel.round.catalog[0].map(good => words_of(good)))
+  expect goods_marked(preview, "●") == listing(0, seat.game().duel.round.catalog[0])
 }
 
 test "the loser opens the next round between friends" {
@@ -164,8 +207,7 @@ test "after a round, b goes back to the move that lost it, and shows what would 
   mistake = seat.press("b")
   expect mistake.lines()
     .any(line => line.contains("▸ {at + 1}.  You") and line.contains("lost the round"))
-  expect goods_marked(mistake, "●")
-    == Set.of(round.turns[at + 1].before[0].map(good => words_of(good)))
+  expect goods_marked(mistake, "●") == listing(0, round.turns[at + 1].before[0])
 
   var solver = Solver.new()
   better = solver.winning_moves(round.turns[at].before)[0]
@@ -196,7 +238,7 @@ test "whatever keys are pressed, the review is there just when the round is over
   seed: u64,
   choices: [u8; 60],
 ) {
-  var seat = Seat { app: App.new(seed), session: ui.Session.new((80, 24)) }
+  var seat = Seat.new(seed)
   _ = seat.press("j".repeat(choices[0] % 4) + "\r")
   keys = [up, down, right, "h", " ", "\t", "\r", "j\r", "l\r", "\t\r", "b", "n"]
   for choice in choices {
