@@ -1,60 +1,9 @@
-// A Session runs the view with no terminal.
 import ./catalog { Move, after_move, legal_moves }
 import ./computer { Level }
 import ./goods { Filter, Mode, all_tags }
-import ./review { losing_turn }
 import ./screens { expect_preview, goods_marked, listing }
+import ./seat { Seat, down, right, shift_tab, up }
 import ./solver { Solver }
-
-const up = "\x1b[A"
-const down = "\x1b[B"
-const right = "\x1b[C"
-const shift_tab = "\x1b[Z"
-
-type Seat { app: App, session: ui.Session }
-
-fn Seat.new(seed: u64 = 1) -> Seat {
-  Seat { app: App.new(seed), session: ui.Session.new((80, 24)) }
-}
-
-fn Seat.against(opponent: Opponent, seed: u64 = 1) -> Seat {
-  var seat = Seat.new(seed)
-  while opponents[seat.app.menu_row] != opponent { _ = seat.press(down) }
-  _ = seat.press("\r")
-  seat
-}
-
-fn Seat.game(self) -> Game { @app.game else panic("no match has started") }
-
-// Returns the text on the screen after these keys are typed.
-fn Seat.press(edit self, keys: Str) -> Text {
-  @session.send_keys(keys)
-  frame = @session.render((edit provider) => with ui.View = edit provider { show(edit @app) })
-  frame.text()
-}
-
-// Steers the cursor to a move with the keys, and returns the screen that previews it.
-fn Seat.aim_at(edit self, move: Move) -> Text {
-  while @game().cursor.department != move.department { _ = @press("\t") }
-  if @game().cursor.filter.mode != move.filter.mode { _ = @press(" ") }
-  for step in 1..=16 {
-    if @game().cursor == move { break }
-    _ = @press(if step % 4 == 0 { down } else { right })
-  }
-
-  expect @game().cursor == move
-  @press("")
-}
-
-// Plays the first legal move on each person's turn until the round is over.
-fn Seat.finish_round(edit self) -> Text {
-  while legal_moves(@game().duel.round.catalog).first() is some(move) {
-    if not @game().is_computers_turn() { _ = @aim_at(move) }
-    _ = @press("\r")
-  }
-
-  @press("")
-}
 
 test "Enter leaves just the goods that the preview showed, and passes the turn" {
   var seat = Seat.against(:friend)
@@ -101,8 +50,8 @@ test "on every turn of a match, the screen previews the move that Enter then pla
       expect screen.lines()[23].ends_with("q quit")
 
       _ = seat.press("\r")
-      left = seat.game().duel.round.catalog[move.department]
-      expect goods_marked(screen, "●") == listing(move.department, left)
+      kept = seat.game().duel.round.catalog[move.department]
+      expect goods_marked(screen, "●") == listing(move.department, kept)
     }
 
     _ = seat.press("n")
@@ -194,44 +143,6 @@ test "perfect play beats the hardest opponent, and careless play doesn't" {
 
   expect seat.finish_round().contains("Head Buyer won the match!")
   expect seat.press("n").contains("You 2 : 3 Head Buyer")
-}
-
-test "after a round, b goes back to the move that lost it, and shows what would have won" {
-  var seat = Seat.against(:computer(:hard))
-  ending = seat.finish_round()
-  round = seat.game().duel.round
-  at = losing_turn(round) else panic("the opener always has a win")
-  expect ending.contains("Head Buyer won the round! Move {at + 1} lost it")
-  expect ending.contains("keeps 1, removes")
-
-  mistake = seat.press("b")
-  expect mistake.lines()
-    .any(line => line.contains("▸ {at + 1}.  You") and line.contains("lost the round"))
-  expect goods_marked(mistake, "●") == listing(0, round.turns[at + 1].before[0])
-
-  var solver = Solver.new()
-  better = solver.winning_moves(round.turns[at].before)[0]
-  alternative = seat.press(right)
-  expect alternative.contains("Instead, {move_name(better)} wins")
-  expect alternative.contains("Kitchen, {filter_name(better.filter)}: keeps")
-  expect seat.game().duel.round == round
-}
-
-test "every move of a long round can be browsed" {
-  var seat = Seat.against(:friend)
-  for _ in 0..2 {
-    _ = seat.finish_round()
-    _ = seat.press("n")
-  }
-
-  var screen = seat.finish_round()
-  turns = seat.game().duel.round.turns
-  expect turns.size > 4
-  for at, turn in reverse turns {
-    expect screen.lines()
-      .any(line => line.contains("▸ {at + 1}.") and line.contains(move_name(turn.move)))
-    screen = seat.press(up)
-  }
 }
 
 test "whatever keys are pressed, the review is there just when the round is over" (

@@ -1,0 +1,57 @@
+// Plays the whole program by its keys, with no terminal.
+import extra/term_ui as ui
+import ./app { App, opponents }
+import ./catalog { Move, legal_moves }
+import ./game { Game, Opponent }
+import ./view
+
+pub const up = "\x1b[A"
+pub const down = "\x1b[B"
+pub const left = "\x1b[D"
+pub const right = "\x1b[C"
+pub const shift_tab = "\x1b[Z"
+
+pub data Seat { app: App, session: ui.Session }
+
+pub fn Seat.new(seed: u64 = 1) -> Seat {
+  Seat { app: App.new(seed), session: ui.Session.new((80, 24)) }
+}
+
+pub fn Seat.against(opponent: Opponent, seed: u64 = 1) -> Seat {
+  var seat = Seat.new(seed)
+  while opponents[seat.app.menu_row] != opponent { _ = seat.press(down) }
+  _ = seat.press("\r")
+  seat
+}
+
+pub fn Seat.game(self) -> Game { @app.game else panic("no match has started") }
+
+// Returns the text on the screen after these keys are typed.
+pub fn Seat.press(edit self, keys: Str) -> Text {
+  @session.send_keys(keys)
+  frame = @session.render((edit provider) => with ui.View = edit provider { view.show(edit @app) })
+  frame.text()
+}
+
+// Steers the cursor to a move with the keys, and returns the screen that previews it.
+pub fn Seat.aim_at(edit self, move: Move) -> Text {
+  while @game().cursor.department != move.department { _ = @press("\t") }
+  if @game().cursor.filter.mode != move.filter.mode { _ = @press(" ") }
+  for step in 1..=16 {
+    if @game().cursor == move { break }
+    _ = @press(if step % 4 == 0 { down } else { right })
+  }
+
+  expect @game().cursor == move
+  @press("")
+}
+
+// Plays the first legal move on each person's turn until the round is over.
+pub fn Seat.finish_round(edit self) -> Text {
+  while legal_moves(@game().duel.round.catalog).first() is some(move) {
+    if not @game().is_computers_turn() { _ = @aim_at(move) }
+    _ = @press("\r")
+  }
+
+  @press("")
+}
