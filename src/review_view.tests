@@ -1,7 +1,11 @@
+import random { Rng }
+import ./app { opponents }
+import ./catalog { Move, after_move, legal_moves }
 import ./review { losing_turn }
-import ./screens { goods_marked, listing }
-import ./seat { Seat, right, up }
-import ./shop { filter_name }
+import ./round { Round }
+import ./screens { expect_preview, goods_marked, listing }
+import ./seat { Seat, down, left, right, up }
+import ./shop { department_title, filter_name }
 import ./solver { Solver }
 
 test "after a round, b goes back to the move that lost it, and shows what would have won" {
@@ -40,4 +44,108 @@ test "every move of a long round can be browsed" {
       .any(line => line.contains("▸ {at + 1}.") and line.contains(move_name(turn.move)))
     screen = seat.press(up)
   }
+}
+
+fn play_at_random(edit seat: Seat, edit rng: Rng) {
+  while rng.choice(legal_moves(seat.game().duel.round.catalog)) is some(move) {
+    if not seat.game().is_computers_turn() { _ = seat.aim_at(move) }
+    _ = seat.press("\r")
+  }
+}
+
+// What the review should say of each move. It blames the last one that gave a win away, whoever
+// made it, which is another way to find the loser's last move from a won position.
+fn fair_remarks(round: Round, edit solver: Solver) -> List<Text> {
+  var remarks = List<Text>(), blamed: Size? = none
+  for at, turn in round.turns {
+    if not solver.is_won(turn.before) {
+      remarks.push("had no winning move")
+    } else if solver.is_won(after_move(turn.before, turn.move)) {
+      remarks.push("missed a win")
+      blamed = at
+    } else {
+      remarks.push("a winning move")
+    }
+  }
+
+  if blamed is some(at) { remarks[at] = "lost the round" }
+  remarks
+}
+
+// Goes once around the moves that would have won on the turn that's showing.
+fn expect_alternatives(edit seat: Seat, at: Size, edit solver: Solver) {
+  turn = seat.game().duel.round.turns[at]
+  winning =
+    legal_moves(turn.before).filter(move => not solver.is_won(after_move(turn.before, move)))
+  expect seat.press("").contains("←→ winning moves") == not winning.is_empty()
+  for move in winning {
+    screen = seat.press(right)
+    expect screen.contains("Instead, {move_name(move)} wins ({winning.size} move")
+    expect_preview(screen, turn.before, move)
+  }
+
+  screen = seat.press(right)
+  expect not screen.contains("Instead")
+  expect_preview(screen, turn.before, turn.move)
+}
+
+// Browses a finished round from its last move to its first, and then to the one that lost it.
+fn expect_review(edit seat: Seat) {
+  (game, round) = (seat.game(), seat.game().duel.round)
+  var solver = Solver.new()
+  remarks = fair_remarks(round, edit solver)
+  blamed = remarks.find("lost the round")
+  cause = if blamed is some(at) { "Move {at + 1} lost it." } else { "Not one slip" }
+  winner = game.name_of(round.turns[round.turns.size - 1].player)
+  for at, turn in reverse round.turns {
+    screen = seat.press("")
+    expect screen.contains("Move {at + 1} of {round.turns.size} ")
+    expect screen.lines().any(line => line.starts_with(" {winner} won ") and line.contains(cause))
+    row = screen.lines().first_where(line => line.contains("▸ {at + 1}.")) else panic("no row")
+    expect row.replace("│", "").words().list().join(" ")
+      == "▸ {at + 1}. {game.name_of(turn.player)} {move_name(turn.move)} {remarks[at]}"
+
+    stock = turn.before[turn.move.department].size
+    expect screen.contains("{department_title(turn.move.department)}: {stock} goods")
+    expect_preview(screen, turn.before, turn.move)
+    expect_alternatives(edit seat, at, edit solver)
+    _ = seat.press(up)
+  }
+
+  expect seat.press("{down}{left}b").contains("b losing move") == (blamed is not none)
+  if blamed is some(at) {
+    expect_preview(seat.press(""), round.turns[at].before, round.turns[at].move)
+  }
+
+  expect seat.game().duel.round == round
+}
+
+test "each round's review shows its own moves, in their departments, and judges them rightly" {
+  seed = each(1, 2)
+  var seat = Seat.against(each(opponents), u64(seed)), rng = random.new(seed)
+  while seat.game().duel.champion() is none {
+    play_at_random(edit seat, edit rng)
+    expect_review(edit seat)
+    _ = seat.press("n")
+  }
+}
+
+test "after perfect play, the review blames no move" {
+  var seat = Seat.against(:computer(:hard)), solver = Solver.new()
+  while solver.winning_moves(seat.game().duel.round.catalog).first() is some(move) {
+    _ = seat.aim_at(move)
+    _ = seat.press("\r\r")
+  }
+
+  expect seat.press("").contains("You won the round! Not one slip, from start to finish.")
+  expect_review(edit seat)
+}
+
+test "left and up undo right and down" {
+  var seat = Seat.against(:computer(:hard))
+  _ = seat.finish_round()
+  mistake = seat.press("b")
+  alternative = seat.press(right)
+  expect seat.press("{right}{left}") == alternative and seat.press(left) == mistake
+  expect seat.press(down).contains("Move 2 of") and seat.press(up) == mistake
 }
