@@ -19,7 +19,7 @@
 - Against the computer, the person opens every round. Between friends, Player 1 opens the first, and a round's loser opens the next.
 - An illegal filter can be previewed, and the preview says why it can't be played.
 - Every computer opponent ends the round when it can. Otherwise the Window Shopper plays at random, and the Bargain Hunter avoids losing on the next move, and plays perfectly once the shop has 10 goods or fewer.
-- In a lost position, the Head Buyer avoids losing on the next move, and then leaves the smallest share of winning replies.
+- In a lost position, the Head Buyer avoids losing on the next move if it can, and either way then leaves the smallest share of winning replies. Each legal filter counts as one reply.
 - The computer's move is previewed for two seconds before it's played. Enter skips the wait.
 - In a window that's too small, the match waits and only q works.
 - Nothing is saved. Esc and q abandon a match without asking.

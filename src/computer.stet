@@ -18,14 +18,20 @@ pub fn choose_move(level: Level, catalog: Catalog, edit rng: Rng) -> Move? {
     result is some(move) and is_winning(catalog, move)
   }
 
+  rng.choice(candidates(level, catalog))
+}
+
+// The moves that a level finds equally good.
+fn candidates(level: Level, catalog: Catalog) -> List<Move> {
   moves = legal_moves(catalog)
-  preferred = match level {
-    :easy => moves.filter(move => ends_round(catalog, move))
+  endings = moves.filter(move => ends_round(catalog, move))
+  if not endings.is_empty() { return endings }
+
+  match level {
+    :easy => moves
     :medium if catalog.sum(shelf => shelf.size) > medium_horizon => careful_moves(catalog, moves)
     :medium | :hard => best_moves(catalog, moves)
   }
-
-  rng.choice(preferred) else rng.choice(moves)
 }
 
 fn ends_round(catalog: Catalog, move: Move) -> Bool {
@@ -38,24 +44,21 @@ fn invites_ending(catalog: Catalog, move: Move) -> Bool {
   legal_moves(next).any(reply => ends_round(next, reply))
 }
 
-// Looks just two moves ahead: it ends the round if it can, and otherwise tries not to lose at once.
+// The moves that don't lose at once, or all of them if that can't be avoided.
 fn careful_moves(catalog: Catalog, moves: [Move]) -> List<Move> {
   claim every move in result { moves.has(move) }
 
-  endings = moves.filter(move => ends_round(catalog, move))
-  if endings.is_empty() { moves.filter(move => not invites_ending(catalog, move)) } else { endings }
+  safe = moves.filter(move => not invites_ending(catalog, move))
+  if safe.is_empty() { moves } else { safe }
 }
 
 // The winning moves, or in a lost position those that make the other player's win hardest to find.
 fn best_moves(catalog: Catalog, moves: [Move]) -> List<Move> {
   var solver = Solver.new()
   winning = solver.winning_moves(catalog)
-  if winning.is_empty() {
-    return most_stubborn(catalog, careful_moves(catalog, moves), edit solver)
-  }
+  if not winning.is_empty() { return winning }
 
-  endings = winning.filter(move => ends_round(catalog, move))
-  if endings.is_empty() { winning } else { endings }
+  most_stubborn(catalog, careful_moves(catalog, moves), edit solver)
 }
 
 // The moves that leave the smallest share of winning replies.

@@ -1,7 +1,7 @@
 import random
 import ./deal { Stage, deal }
 import ./goods { Good }
-import ./plain_game { mover_wins, next_catalogs }
+import ./plain_game { mover_wins, next_catalogs, outcomes }
 import ./round { Player, Round }
 import ./samples { SmallCatalog, as_catalog, blue_tin, red_tin, red_wood, square }
 
@@ -50,6 +50,19 @@ test "in a lost position, the hard level doesn't hand over the last move" {
     and next.all(shelf => shelf.size >= 2)
 }
 
+test "when any move lets the round be ended, the hard level still leaves room for a mistake" {
+  shelf: List<Good> = [
+    Good { color: :red, material: :tin, scale: :medium, purpose: :work },
+    Good { color: :red, material: :tin, scale: :medium, purpose: :display },
+    Good { color: :green, material: :wood, scale: :medium, purpose: :work },
+    Good { color: :green, material: :wood, scale: :small, purpose: :display },
+    Good { color: :green, material: :tin, scale: :small, purpose: :display },
+  ]
+
+  // Every reply wins against two goods, and only half of them against three.
+  expect catalog_after(:hard, [shelf], each(0..10)) is some([[_, _, _]])
+}
+
 test "the hard level wins every round that it opens" {
   expect winner(:hard, each(Level.all), each(Stage.all), 1) == :one
 }
@@ -62,4 +75,79 @@ test "each level beats the one below it more often than not, even moving second"
   }
 
   expect wins > 10
+}
+
+// The catalogs that a level may leave, from the words of NOTES.md and by the plain search alone.
+fn plain_choices(level: Level, catalog: Catalog) -> List<Catalog> {
+  options = next_catalogs(catalog)
+  endings = options.filter(next => next_catalogs(next).is_empty())
+  if not endings.is_empty() { return endings }
+  if level is :easy { return options }
+
+  safe = options.filter(next => next_catalogs(next).all(last => not next_catalogs(last).is_empty()))
+  careful = if safe.is_empty() { options } else { safe }
+  if level is :medium and catalog.sum(shelf => shelf.size) > 10 { return careful }
+
+  winning = options.filter(next => not mover_wins(next))
+  if not winning.is_empty() { return winning }
+
+  lowest = careful.map(next => plain_share(next)).min()
+  careful.filter(next => plain_share(next) == lowest)
+}
+
+fn plain_share(catalog: Catalog) -> F64 {
+  replies = outcomes(catalog)
+  F64(replies.count(next => not mover_wins(next))) / F64(replies.size)
+}
+
+fn choices(level: Level, catalog: Catalog) -> Set<Catalog> {
+  Set.of(candidates(level, catalog).map(move => after_move(catalog, move)))
+}
+
+// Draws positions with this many goods in each department, until one is as a test wants it.
+fn position_where(sizes: [Size], is_wanted: fn(Catalog) -> Bool) -> Catalog {
+  var rng = random.new(1)
+  stock = deal(:first, edit rng)[0]
+  for _ in 0..2000 {
+    catalog = sizes.map(size => rng.sample(stock, size))
+    if is_wanted(catalog) { return catalog }
+  }
+
+  panic("no such position was found")
+}
+
+fn is_solved_as_won(catalog: Catalog) -> Bool {
+  var solver = Solver.new()
+  solver.is_won(catalog)
+}
+
+const shapes: List<List<Size>> = [[6], [8], [10], [11], [4, 4], [5, 5], [6, 5], [4, 3, 2]]
+
+test "each level chooses among just the moves that its rules allow, won or lost" {
+  (sizes, is_won) = (each(shapes), each(true, false))
+  catalog = position_where(sizes, found => is_solved_as_won(found) == is_won)
+  for level in Level.all {
+    expect choices(level, catalog) == Set.of(plain_choices(level, catalog))
+  }
+}
+
+test "each level follows its rules on odd catalogs too" (level: Level, shelves: SmallCatalog) {
+  catalog = as_catalog(shelves)
+  expect choices(level, catalog) == Set.of(plain_choices(level, catalog))
+}
+
+test "the medium level plays perfectly with 10 goods, and can slip with 11" {
+  goods: Size = each(10, 11)
+  trap = position_where([5, goods - 5], found => {
+    careful = careful_moves(found, legal_moves(found))
+    is_solved_as_won(found) and careful.any(move => is_solved_as_won(after_move(found, move)))
+  })
+
+  expect choices(:medium, trap).any(next => is_solved_as_won(next)) == (goods == 11)
+}
+
+test "a level plays each of the moves that it finds equally good, and no other" {
+  (level, catalog) = (each(Level.all), position_where([4, 3], found => is_solved_as_won(found)))
+  played = Set.of(List.filled_by(200, seed => catalog_after(level, catalog, seed) else catalog))
+  expect played == Set.of(plain_choices(level, catalog))
 }

@@ -6,21 +6,21 @@ pub fn words_of(good: Good) -> List<Text> {
   [good.color.name, good.material.name, good.scale.name, good.purpose.name]
 }
 
-// Every shelf that one legal filter can leave.
+// The shelf that each legal filter leaves.
 fn narrower_shelves(shelf: List<Good>) -> List<List<Good>> {
   var found = List<List<Good>>()
   for word in Set.of(shelf.flat_map(good => words_of(good))) {
     for is_wanted in [true, false] {
       left = shelf.filter(good => words_of(good).has(word) == is_wanted)
-      if left.size >= 1 and shelf.size - left.size >= 1 { found.push_unique(left) }
+      if left.size >= 1 and shelf.size - left.size >= 1 { found.push(left) }
     }
   }
 
   found
 }
 
-// Every catalog that one legal move can leave.
-pub fn next_catalogs(catalog: List<List<Good>>) -> List<List<List<Good>>> {
+// The catalog that each legal move leaves. Two moves can leave the same one.
+pub fn outcomes(catalog: List<List<Good>>) -> List<List<List<Good>>> {
   var found = List<List<List<Good>>>()
   for department, shelf in catalog {
     for left in narrower_shelves(shelf) {
@@ -31,6 +31,11 @@ pub fn next_catalogs(catalog: List<List<Good>>) -> List<List<List<Good>>> {
   }
 
   found
+}
+
+// Every catalog that one legal move can leave.
+pub fn next_catalogs(catalog: List<List<Good>>) -> List<List<List<Good>>> {
+  Set.of(outcomes(catalog)).keys()
 }
 
 pub fn mover_wins(catalog: List<List<Good>>) -> Bool {
