@@ -1,6 +1,7 @@
 // How the computer chooses its moves.
 import random { Rng }
-import ./catalog { Catalog, Move, after_move, allows, legal_moves }
+import ./catalog { Catalog, Move, after_move, allows, legal_moves, narrowed }
+import ./goods { Good }
 import ./solver { Solver, can_force_win, is_winning }
 
 pub type Level = easy | medium | hard
@@ -8,10 +9,40 @@ pub type Level = easy | medium | hard
 // The medium level plays perfectly once the whole shop is down to this many goods.
 const medium_horizon = 10
 
+// The move is legal, and leaves the other player without a legal one.
+spec fn is_last(catalog: [[Good]], move: Move) -> Bool {
+  allows(catalog, move) and not any reply: Move { allows(narrowed(catalog, move), reply) }
+}
+
+// The move is legal, and the other player can't end the round with their reply.
+spec fn is_safe(catalog: [[Good]], move: Move) -> Bool {
+  allows(catalog, move) and not any reply: Move { is_last(narrowed(catalog, move), reply) }
+}
+
+// The move is safe, unless no move is.
+spec fn is_careful(catalog: [[Good]], move: Move) -> Bool {
+  allows(catalog, move)
+    and (is_safe(catalog, move) or not any other: Move { is_safe(catalog, other) })
+}
+
+// The number is written out, so that a change to `medium_horizon` alone breaks the claims.
+spec fn plays_perfectly(level: Level, catalog: [[Good]]) -> Bool {
+  level is :hard or (level is :medium and catalog.sum(shelf => shelf.size) <= 10)
+}
+
+// What each level promises of its move.
+pub spec fn suits(level: Level, catalog: [[Good]], move: Move) -> Bool {
+  allows(catalog, move)
+    and (is_last(catalog, move) or not any other: Move { is_last(catalog, other) })
+    and (level is :easy or is_careful(catalog, move))
+    and (is_winning(catalog, move)
+      or not (plays_perfectly(level, catalog) and can_force_win(catalog)))
+}
+
 // Returns none if there's no legal move.
 pub fn choose_move(level: Level, catalog: Catalog, edit rng: Rng) -> Move? {
   claim (result is not none) == any move: Move { allows(catalog, move) }
-  claim if result is some(move) { allows(catalog, move) }
+  claim if result is some(move) { allows(catalog, move) and suits(level, catalog, move) }
 
   // The hardest opponent never gives away a won position.
   claim if level is :hard and can_force_win(catalog) {
@@ -23,55 +54,82 @@ pub fn choose_move(level: Level, catalog: Catalog, edit rng: Rng) -> Move? {
 
 // The moves that a level finds equally good.
 fn candidates(level: Level, catalog: Catalog) -> List<Move> {
+  claim result.is_empty() == not any move: Move { allows(catalog, move) }
+  claim every move in result { suits(level, catalog, move) }
+
   moves = legal_moves(catalog)
   endings = moves.filter(move => ends_round(catalog, move))
   if not endings.is_empty() { return endings }
 
   match level {
     :easy => moves
-    :medium if catalog.sum(shelf => shelf.size) > medium_horizon => careful_moves(catalog, moves)
-    :medium | :hard => best_moves(catalog, moves)
+    :medium if catalog.sum(shelf => shelf.size) > medium_horizon => careful_moves(catalog)
+    :medium | :hard => best_moves(catalog)
   }
 }
 
 fn ends_round(catalog: Catalog, move: Move) -> Bool {
+  claim if allows(catalog, move) { result == is_last(catalog, move) }
+
   legal_moves(after_move(catalog, move)).is_empty()
 }
 
 // Says whether a move lets the other player end the round with their reply.
 fn invites_ending(catalog: Catalog, move: Move) -> Bool {
+  claim if allows(catalog, move) { result == not is_safe(catalog, move) }
+
   next = after_move(catalog, move)
   legal_moves(next).any(reply => ends_round(next, reply))
 }
 
 // The moves that don't lose at once, or all of them if that can't be avoided.
-fn careful_moves(catalog: Catalog, moves: [Move]) -> List<Move> {
-  claim every move in result { moves.has(move) }
+fn careful_moves(catalog: Catalog) -> List<Move> {
+  claim every move: Move { result.has(move) == is_careful(catalog, move) }
 
+  moves = legal_moves(catalog)
   safe = moves.filter(move => not invites_ending(catalog, move))
   if safe.is_empty() { moves } else { safe }
 }
 
 // The winning moves, or in a lost position those that make the other player's win hardest to find.
-fn best_moves(catalog: Catalog, moves: [Move]) -> List<Move> {
+fn best_moves(catalog: Catalog) -> List<Move> {
+  claim result.is_empty() == not any move: Move { allows(catalog, move) }
+  claim every move in result { is_careful(catalog, move) }
+  claim if can_force_win(catalog) {
+    every move in result { is_winning(catalog, move) }
+  }
+
   var solver = Solver.new()
   winning = solver.winning_moves(catalog)
   if not winning.is_empty() { return winning }
 
-  most_stubborn(catalog, careful_moves(catalog, moves), edit solver)
+  most_stubborn(catalog, careful_moves(catalog), edit solver)
 }
 
 // The moves that leave the smallest share of winning replies.
 fn most_stubborn(catalog: Catalog, moves: [Move], edit solver: Solver) -> List<Move> {
   claim every move in result { moves.has(move) }
+  claim result.is_empty() == moves.is_empty()
 
-  var found = List<Move>(), lowest_share = F64.infinity()
-  for move in moves {
+  var found = List<Move>(), lowest = Share { winning: 0, replies: 0 }
+  for at, move in moves {
+    invariant found.is_empty() == (at == 0)
+
     next = after_move(catalog, move)
-    share = F64(solver.winning_moves(next).size) / F64(legal_moves(next).size)
-    if share < lowest_share { (found, lowest_share) = ([], share) }
-    if share == lowest_share { found.push(move) }
+    share = Share { winning: solver.winning_moves(next).size, replies: legal_moves(next).size }
+    if found.is_empty() or share.is_below(lowest) {
+      (found, lowest) = ([move], share)
+    } else if not lowest.is_below(share) {
+      found.push(move)
+    }
   }
 
   found
+}
+
+// How many of the replies to a move would win, as a fraction.
+data Share { winning: Size, replies: Size }
+
+fn Share.is_below(self, other: Share) -> Bool {
+  @winning * other.replies < other.winning * @replies
 }

@@ -139,7 +139,7 @@ test "each level follows its rules on odd catalogs too" (level: Level, shelves: 
 test "the medium level plays perfectly with 10 goods, and can slip with 11" {
   goods: Size = each(10, 11)
   trap = position_where([5, goods - 5], found => {
-    careful = careful_moves(found, legal_moves(found))
+    careful = careful_moves(found)
     is_solved_as_won(found) and careful.any(move => is_solved_as_won(after_move(found, move)))
   })
 
