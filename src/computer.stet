@@ -39,6 +39,26 @@ pub spec fn suits(level: Level, catalog: [[Good]], move: Move) -> Bool {
       or not (plays_perfectly(level, catalog) and can_force_win(catalog)))
 }
 
+// The share of the legal replies to a move that would win.
+spec fn share_after(catalog: Catalog, move: Move) -> Share {
+  replies = legal_moves(after_move(catalog, move))
+  Share {
+    winning: replies.count(reply => is_winning(narrowed(catalog, move), reply)),
+    replies: replies.size,
+  }
+}
+
+spec fn is_at_most(a: Share, b: Share) -> Bool { a.winning * b.replies <= b.winning * a.replies }
+
+// No careful move leaves a smaller share of winning replies.
+spec fn is_stubborn(catalog: Catalog, move: Move) -> Bool {
+  every other: Move {
+    if is_careful(catalog, other) {
+      is_at_most(share_after(catalog, move), share_after(catalog, other))
+    }
+  }
+}
+
 // Returns none if there's no legal move.
 pub fn choose_move(level: Level, catalog: Catalog, edit rng: Rng) -> Move? {
   claim (result is not none) == any move: Move { allows(catalog, move) }
@@ -49,6 +69,10 @@ pub fn choose_move(level: Level, catalog: Catalog, edit rng: Rng) -> Move? {
     result is some(move) and is_winning(catalog, move)
   }
 
+  claim if plays_perfectly(level, catalog) and not can_force_win(catalog) and result is some(move) {
+    is_stubborn(catalog, move)
+  }
+
   rng.choice(candidates(level, catalog))
 }
 
@@ -56,6 +80,9 @@ pub fn choose_move(level: Level, catalog: Catalog, edit rng: Rng) -> Move? {
 fn candidates(level: Level, catalog: Catalog) -> List<Move> {
   claim result.is_empty() == not any move: Move { allows(catalog, move) }
   claim every move in result { suits(level, catalog, move) }
+  claim if plays_perfectly(level, catalog) and not can_force_win(catalog) {
+    every move in result { is_stubborn(catalog, move) }
+  }
 
   moves = legal_moves(catalog)
   endings = moves.filter(move => ends_round(catalog, move))
@@ -99,6 +126,10 @@ fn best_moves(catalog: Catalog) -> List<Move> {
     every move in result { is_winning(catalog, move) }
   }
 
+  claim if not can_force_win(catalog) {
+    every move in result { is_stubborn(catalog, move) }
+  }
+
   var solver = Solver.new()
   winning = solver.winning_moves(catalog)
   if not winning.is_empty() { return winning }
@@ -108,15 +139,27 @@ fn best_moves(catalog: Catalog) -> List<Move> {
 
 // The moves that leave the smallest share of winning replies.
 fn most_stubborn(catalog: Catalog, moves: [Move], edit solver: Solver) -> List<Move> {
+  proved require every move in moves { allows(catalog, move) and not is_last(catalog, move) }
   claim every move in result { moves.has(move) }
   claim result.is_empty() == moves.is_empty()
+  claim every move in result {
+    every other in moves {
+      is_at_most(share_after(catalog, move), share_after(catalog, other))
+    }
+  }
 
   var found = List<Move>(), lowest = Share { winning: 0, replies: 0 }
   for at, move in moves {
     invariant found.is_empty() == (at == 0)
+    invariant every kept in found { moves.has(kept) }
+    invariant at == 0 or lowest.replies > 0
+    invariant every kept in found { is_at_most(share_after(catalog, kept), lowest) }
+    invariant every other in moves[..at] { is_at_most(lowest, share_after(catalog, other)) }
 
     next = after_move(catalog, move)
     share = Share { winning: solver.winning_moves(next).size, replies: legal_moves(next).size }
+    prove share == share_after(catalog, move)
+    prove share.replies > 0
     if found.is_empty() or share.is_below(lowest) {
       (found, lowest) = ([move], share)
     } else if not lowest.is_below(share) {

@@ -46,10 +46,13 @@ pub fn Solver.is_won(edit self, catalog: Catalog) -> Bool {
 // The moves after which the other player can't force a win.
 pub fn Solver.winning_moves(edit self, catalog: Catalog) -> List<Move> {
   claim every move: Move { result.has(move) == is_winning(catalog, move) }
+  claim result == legal_moves(catalog).filter(move => is_winning(catalog, move))
 
   moves = legal_moves(catalog)
   var winning = List<Move>()
-  for move in moves {
+  for at, move in moves {
+    invariant winning == moves[..at].filter(earlier => is_winning(catalog, earlier))
+
     if not @is_won(after_move(catalog, move)) { winning.push(move) }
   }
 
