@@ -1,6 +1,6 @@
 // Looks back over a finished round.
 import ./catalog { Move, allows }
-import ./round { Round }
+import ./round { Round, Turn }
 import ./solver { Solver, can_force_win, is_winning }
 
 // Finds the move that lost a finished round, which is the last one that the loser made from a won
@@ -20,6 +20,8 @@ pub fn losing_turn(round: Round) -> Size? {
     if had_a_win(round, later) { result is some(at) and later <= at }
   }
 
+  claim is_decided_by(round, result)
+
   var solver = Solver.new()
   for at in reverse 0..round.turns.size {
     invariant every later in at..round.turns.size { not had_a_win(round, later) }
@@ -38,10 +40,39 @@ pub spec fn had_a_win(round: Round, at: Int) -> Bool {
     and can_force_win(round.turns[at].before)
 }
 
+// What a player who's told "this move lost it" takes that to mean: they could force a win before
+// it, and on every turn after it the other player could. With no move to blame, that was always so.
+pub spec fn is_decided_by(round: Round, blamed: Size?) -> Bool {
+  (if blamed is some(at) { had_a_win(round, at) } else { true })
+    and every later, turn in round.turns {
+      if later > (blamed else -1) {
+        if turn.player == round.to_move {
+          not can_force_win(turn.before)
+        } else {
+          is_winning(turn.before, turn.move)
+        }
+      }
+    }
+}
+
 // What a move did to its player's chances.
 pub type Verdict = kept_the_win | missed_a_win | lost_the_round | had_no_win
 
 pub data Note { verdict: Verdict, winning_moves: List<Move> }
+
+// The note lists just the moves that would have won, and its verdict is true of the move played.
+spec fn is_true_of(note: Note, turn: Turn, is_blamed: Bool) -> Bool {
+  (every move: Move {
+    note.winning_moves.has(move) == is_winning(turn.before, move)
+  })
+    and is_blamed == (note.verdict is :lost_the_round)
+    and match note.verdict {
+      :kept_the_win => is_winning(turn.before, turn.move)
+      :missed_a_win | :lost_the_round =>
+        can_force_win(turn.before) and not is_winning(turn.before, turn.move)
+      :had_no_win => not can_force_win(turn.before)
+    }
+}
 
 // A note on each turn of a round, and the place that the players have browsed to.
 pub type Review {
@@ -51,14 +82,34 @@ pub type Review {
   // Which of that turn's winning moves is being previewed, in place of the one that was played.
   pub readonly alternative: Size? = none,
 }
+  claim @turn < @notes.size
+  claim if @lost_at is some(at) { at < @notes.size }
+  claim if @alternative is some(place) { place < @notes[@turn].winning_moves.size }
+
+// All that the review says is true of this round.
+pub spec fn Review.describes(self, round: Round) -> Bool {
+  is_decided_by(round, @lost_at)
+    and @notes.size == round.turns.size
+    and every at, note in @notes { is_true_of(note, round.turns[at], at == @lost_at) }
+}
+
+// The two say the same, though they may be open at different moves.
+pub spec fn Review.agrees_with(self, other: Review) -> Bool {
+  @notes == other.notes and @lost_at == other.lost_at
+}
 
 // Opens at the round's last move.
 pub fn Review.new(round: Round) -> Review {
   require round.winner() is not none, not round.turns.is_empty()
+  claim result.describes(round)
+  claim result.turn == round.turns.size - 1 and result.alternative is none
 
   lost_at = losing_turn(round)
   var solver = Solver.new(), notes = List<Note>()
   for at, turn in round.turns {
+    invariant notes.size == at
+    invariant every i, note in notes { is_true_of(note, round.turns[i], i == lost_at) }
+
     winning_moves = solver.winning_moves(turn.before)
     verdict: Verdict = if at == lost_at {
       :lost_the_round
@@ -78,20 +129,32 @@ pub fn Review.new(round: Round) -> Review {
 
 // Stops at the first and last moves.
 pub fn Review.browse(edit self, turns: Int) {
+  claim @agrees_with(old self)
+
   @turn = (@turn + turns).clamp(0, @notes.size - 1)
   @alternative = none
 }
 
 pub fn Review.go_to_losing_turn(edit self) {
+  claim @agrees_with(old self)
+  claim if @lost_at is some(at) { @turn == at and @alternative is none }
+
   @turn = @lost_at else return
   @alternative = none
 }
 
 // Goes around a ring of the move that was played and each move that would have won.
 pub fn Review.turn_alternative(edit self, steps: Int) {
+  claim @agrees_with(old self)
+
   count = @notes[@turn].winning_moves.size
   place = ((@alternative else count) + steps).floor_mod(count + 1)
   @alternative = if place == count { none } else { place }
 }
 
-pub fn Review.alternative_move(self) -> Move? { @notes[@turn].winning_moves[try @alternative] }
+pub fn Review.alternative_move(self) -> Move? {
+  claim (result is none) == (@alternative is none)
+  claim if result is some(move) { @notes[@turn].winning_moves.has(move) }
+
+  @notes[@turn].winning_moves[try @alternative]
+}
