@@ -28,7 +28,7 @@ pub type Game {
   // that the computer is about to play.
   pub readonly cursor: Move = first_cursor,
   // This is there from the end of a round until the next one starts.
-  pub review: Review? = none,
+  pub readonly review: Review? = none,
   rng: Rng,
 }
   // Whatever keys are pressed, the hardest opponent's next move keeps any win that it has.
@@ -37,6 +37,10 @@ pub type Game {
       and can_force_win(@duel.round.catalog) {
         is_winning(@duel.round.catalog, @cursor)
       }
+
+  // There's a review just when the round is over, and it's of that round.
+  claim (@review is none) == any move: Move { allows(@duel.round.catalog, move) }
+  claim if @review is some(review) { review.describes(@duel.round) }
 
 pub fn Game.new(opponent: Opponent, seed: u64) -> Game {
   var rng = random.new(seed)
@@ -94,6 +98,24 @@ pub fn Game.play_cursor(edit self) {
   if @opponent is :computer(level) and @duel.round.to_move is :two {
     if choose_move(level, @duel.round.catalog, edit @rng) is some(reply) { @cursor = reply }
   }
+}
+
+pub fn Game.browse_review(edit self, turns: Int) {
+  claim identical(@duel, old @duel)
+
+  if edit @review is some(review) { review.browse(turns) }
+}
+
+pub fn Game.turn_alternative(edit self, steps: Int) {
+  claim identical(@duel, old @duel)
+
+  if edit @review is some(review) { review.turn_alternative(steps) }
+}
+
+pub fn Game.go_to_losing_turn(edit self) {
+  claim identical(@duel, old @duel)
+
+  if edit @review is some(review) { review.go_to_losing_turn() }
 }
 
 // The opener can always force a win, so that's never the computer. Between friends it's the loser.

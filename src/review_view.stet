@@ -74,13 +74,13 @@ fn result_line(game: Game, review: Review) {
 }
 
 fn review_keys(edit game: Game) {
-  edit review = game.review else return
-  if is_pressed_toward(:up) { review.browse(-1) }
-  if is_pressed_toward(:down) { review.browse(1) }
-  if is_pressed_toward(:left) { review.turn_alternative(-1) }
-  if is_pressed_toward(:right) { review.turn_alternative(1) }
-  if ui.is_pressed(:char('b')) { review.go_to_losing_turn() }
+  if is_pressed_toward(:up) { game.browse_review(-1) }
+  if is_pressed_toward(:down) { game.browse_review(1) }
+  if is_pressed_toward(:left) { game.turn_alternative(-1) }
+  if is_pressed_toward(:right) { game.turn_alternative(1) }
+  if ui.is_pressed(:char('b')) { game.go_to_losing_turn() }
 
+  review = game.review else return
   var hints: List<(Str, Str)> = [("↑↓", "browse")]
   if review.lost_at is not none { hints.push(("b", "losing move")) }
   if not review.notes[review.turn].winning_moves.is_empty() { hints.push(("←→", "winning moves")) }
