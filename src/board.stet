@@ -1,7 +1,7 @@
 // Draws a catalog as a move would leave it.
 import extra/term_ui as ui
 import extra/tui { Frame, Run, Style }
-import ./catalog { Catalog, Move }
+import ./catalog { Catalog, Move, narrowed }
 import ./goods { Color, Good, Mode, Preview, Tag, legal_filters }
 import ./round { Player }
 import ./shop { article_name, department_title, filter_name, tag_name }
@@ -79,6 +79,12 @@ fn tag_cell(tag: Tag, shelf: [Good], kept: [Good], chosen_mode: Mode?) {
 
 // Lists the goods that the move would keep, and then those that it would remove.
 pub fn preview_panel(catalog: Catalog, move: Move) {
+  claim before draw_preview(_, department, drawn) {
+    department == move.department
+      and drawn.kept == narrowed(catalog, move)[department]
+      and drawn.removed == catalog[department].filter(good => not move.filter.keeps(good))
+  }
+
   shelf = catalog[move.department]
   preview = move.filter.preview(shelf)
   outcome = match move.filter.refusal(shelf) {

@@ -2,10 +2,12 @@
 import extra/term_ui as ui
 import extra/tui { Style }
 import ./board { department_tabs, muted, player_style, preview_panel, selected }
+import ./catalog { Catalog, Move }
 import ./controls { is_pressed_toward, match_hints }
 import ./game { Game }
 import ./review { Review, Verdict }
 import ./shop { move_name }
+import ./solver { is_winning }
 
 // The list takes the place of the filter grid, and is as tall.
 const listed_turns = 4
@@ -17,7 +19,19 @@ table remark(verdict: Verdict) -> (Str, Style) {
   :had_no_win     => ("had no winning move", muted)
 }
 
+// The board is that of the turn being browsed, with the move that was played or one that would have
+// won.
+pub spec fn is_reviewing(game: Game, catalog: Catalog, move: Move) -> Bool {
+  review = game.review else return false
+  turn = game.duel.round.turns.get(review.turn) else return false
+  catalog == turn.before
+    and if review.alternative is none { move == turn.move } else { is_winning(turn.before, move) }
+}
+
 pub fn review_screen(edit game: Game) {
+  claim before preview_panel(catalog, move) { is_reviewing(old game, catalog, move) }
+  claim if (old game).review is not none { preview_panel called }
+
   review = game.review else return
   turn = game.duel.round.turns[review.turn]
   move = review.alternative_move() else turn.move

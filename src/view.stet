@@ -73,6 +73,14 @@ fn menu_screen(edit app: App) {
 }
 
 fn match_screen(edit game: Game) {
+  // During a round, what's previewed is the move that Enter would play.
+  claim before preview_panel(catalog, move) {
+    (old game).review is not none
+      or (catalog == (old game).duel.round.catalog and move == (old game).cursor)
+  }
+
+  claim preview_panel called
+
   score_line(game)
   if game.review is not none { return review_screen(edit game) }
 
