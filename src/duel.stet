@@ -3,10 +3,16 @@ import random { Rng }
 import ./catalog { Move }
 import ./deal { Stage, deal }
 import ./round { Player, Round }
+import ./solver { can_force_win }
 
 pub const rounds_to_win = 3
 
 pub type Duel { pub readonly round: Round, earlier_winners: List<Player> = [], dealer: Rng }
+  // Whoever opened the round could force a win.
+  claim can_force_win(@round.opening())
+
+  // No round is started once a player has won the match.
+  claim every player: Player { @earlier_winners.count(winner => winner == player) < 3 }
 
 // The seed decides every round's catalog, whatever moves are played.
 pub fn Duel.new(seed: u64) -> Duel {
@@ -15,7 +21,11 @@ pub fn Duel.new(seed: u64) -> Duel {
   Duel { round, dealer }
 }
 
-pub fn Duel.round_number(self) -> Int { @earlier_winners.size + 1 }
+pub fn Duel.round_number(self) -> Int {
+  claim 1 <= result <= 5
+
+  @earlier_winners.size + 1
+}
 
 // Counts the current round as soon as it's over.
 pub fn Duel.score(self, player: Player) -> Int {
@@ -23,13 +33,26 @@ pub fn Duel.score(self, player: Player) -> Int {
 }
 
 pub fn Duel.champion(self) -> Player? {
+  claim every player: Player { (result == player) == (@score(player) >= 3) }
+
   Player.all.first_where(player => @score(player) >= rounds_to_win)
 }
 
-pub fn Duel.play(edit self, move: Move) -> Bool { @round.play(move) }
+pub fn Duel.play(edit self, move: Move) -> Bool {
+  // A move never costs a point, and earns its player one just when it ends the round.
+  claim every player: Player {
+    @score(player)
+      == (old self).score(player)
+        + Int(result and player == old @round.to_move and @round.winner() is not none)
+  }
+
+  @round.play(move)
+}
 
 // Does nothing unless the round is over and the match isn't.
 pub fn Duel.start_next_round(edit self, opener: Player) {
+  claim every player: Player { @score(player) == (old self).score(player) }
+
   winner = @round.winner() else return
   if @champion() is not none { return }
 

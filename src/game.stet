@@ -1,7 +1,7 @@
 // A match at the keyboard: the filter under the cursor, and what the players can do with it.
 import random { Rng }
 import ./catalog { Move, allows }
-import ./computer { Level, choose_move }
+import ./computer { Level, choose_move, suits }
 import ./duel { Duel }
 import ./goods { Filter }
 import ./review { Review }
@@ -37,6 +37,19 @@ pub type Game {
       and can_force_win(@duel.round.catalog) {
         is_winning(@duel.round.catalog, @cursor)
       }
+
+  // Nor did it give a win away on any turn that's been played.
+  claim if @opponent is :computer(:hard) {
+    every turn in @duel.round.turns {
+      if turn.player is :two and can_force_win(turn.before) { is_winning(turn.before, turn.move) }
+    }
+  }
+
+  // The person opens against the computer, whose next move is always legal and suits its level.
+  claim @opponent is :friend or @duel.round.opener() is :one
+  claim if @opponent is :computer(level) and @duel.round.to_move is :two and @review is none {
+    suits(level, @duel.round.catalog, @cursor)
+  }
 
   // There's a review just when the round is over, and it's of that round.
   claim (@review is none) == any move: Move { allows(@duel.round.catalog, move) }
@@ -120,6 +133,14 @@ pub fn Game.go_to_losing_turn(edit self) {
 
 // The opener can always force a win, so that's never the computer. Between friends it's the loser.
 pub fn Game.start_next_round(edit self) {
+  spec may_start = (old @review) is not none and (old @duel).champion() is none
+  claim if not may_start { identical(self, old self) }
+  claim if may_start {
+    @duel.round.turns.is_empty()
+      and @duel.round.to_move
+        == if @opponent is :friend { old @duel.round.to_move } else { Player.one }
+  }
+
   winner = @duel.round.winner() else return
   if @duel.champion() is not none { return }
 

@@ -40,7 +40,14 @@ pub fn Good.has(self, tag: Tag) -> Bool {
   }
 }
 
+spec fn tags_of(good: Good) -> [Tag] {
+  [:color(good.color), :material(good.material), :scale(good.scale), :purpose(good.purpose)]
+}
+
 pub fn Filter.keeps(self, good: Good) -> Bool {
+  // "Only red" keeps just the red goods, and "hide red" just the others.
+  claim result == (tags_of(good).has(@tag) == (@mode is :only))
+
   match @mode {
     :only => good.has(@tag)
     :hide => not good.has(@tag)

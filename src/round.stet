@@ -26,6 +26,15 @@ pub spec fn leads_to(turn: Turn, next: [[Good]], player: Player) -> Bool {
   player != turn.player and next == narrowed(turn.before, turn.move)
 }
 
+// The catalog that the round began with.
+pub spec fn Round.opening(self) -> [[Good]] {
+  if @turns.first() is some(first) { first.before } else { @catalog }
+}
+
+pub spec fn Round.opener(self) -> Player {
+  if @turns.first() is some(first) { first.player } else { @to_move }
+}
+
 pub fn Round.new(take catalog: Catalog, opener: Player) -> Round {
   claim result.catalog == catalog and result.to_move == opener and result.turns.is_empty()
 
