@@ -5,6 +5,14 @@ import ./screens { expect_preview, goods_marked, listing }
 import ./seat { Seat, down, right, shift_tab, up }
 import ./solver { Solver }
 
+// Plays a winning first move, after which the computer's reply can't end the round.
+fn facing_a_reply(level: Level) -> Seat {
+  var seat = Seat.against(:computer(level)), solver = Solver.new()
+  _ = seat.aim_at(solver.winning_moves(seat.game().duel.round.catalog)[0])
+  _ = seat.press("\r")
+  seat
+}
+
 test "Enter leaves just the goods that the preview showed, and passes the turn" {
   var seat = Seat.against(:friend)
   preview = seat.press("{down}{right} ")
@@ -80,6 +88,18 @@ test "the second round has two departments, and Tab goes around them" {
   expect seat.press(shift_tab).contains("Garden, only red")
 }
 
+test "with three departments, Tab and Shift-Tab go opposite ways" {
+  var seat = Seat.against(:friend)
+  for _ in 0..2 {
+    _ = seat.finish_round()
+    _ = seat.press("n")
+  }
+
+  expect seat.press(shift_tab).contains("Study, only red")
+  expect seat.press(shift_tab).contains("Garden, only red")
+  expect seat.press("\t").contains("Study, only red")
+}
+
 test "a window that's too small says so, and no move is played unseen" {
   var seat = Seat.against(:friend)
   seat.session.resize(each((79, 24), (80, 23)))
@@ -87,6 +107,28 @@ test "a window that's too small says so, and no move is played unseen" {
   expect seat.game().duel.round.turns.is_empty()
   _ = seat.press("q")
   expect seat.session.has_quit()
+}
+
+test "in a window that's too small, the computer waits and Esc does nothing" {
+  var seat = facing_a_reply(:hard)
+  preview = seat.press("")
+  seat.session.resize((80, 23))
+  _ = seat.press("\x1b")
+  seat.session.advance(1m)
+  _ = seat.press("\r")
+  seat.session.resize((80, 24))
+  expect seat.press("") == preview
+}
+
+test "the menu's cursor wraps around, and each row starts the opponent that it names" {
+  (keys, row, heading) = each(
+    ("", "▸ Window Shopper  easy", "You 0 : 0 Window Shopper"),
+    ("j", "▸ Bargain Hunter  medium", "You 0 : 0 Bargain Hunter"),
+    ("kk", "▸ Head Buyer      hard", "You 0 : 0 Head Buyer"),
+    (up, "▸ A friend        two players", "Player 1 0 : 0 Player 2"),
+  )
+  var seat = Seat.new()
+  expect seat.press(keys).contains(row) and seat.press("\r").contains(heading)
 }
 
 test "the menu has the rules and every opponent, and Esc goes back to it" {
@@ -102,18 +144,36 @@ test "the menu has the rules and every opponent, and Esc goes back to it" {
   expect seat.press("\x1b").contains("▸ Head Buyer")
 }
 
-test "the computer previews its move, which no key can change, and then plays it" {
-  var seat = Seat.against(:computer(each(Level.all))), solver = Solver.new()
-
-  // After a winning move, no reply can end the round.
-  _ = seat.aim_at(solver.winning_moves(seat.game().duel.round.catalog)[0])
-  preview = seat.press("\r")
+test "the computer previews its move for two seconds, whatever is pressed, and then plays it" {
+  var seat = facing_a_reply(each(Level.all))
+  preview = seat.press("")
   expect preview.contains(" picks ")
   expect seat.press("{down}{right} \t") == preview
 
-  seat.session.advance(computer_pause)
+  seat.session.advance(1999ms)
+  expect seat.press("") == preview
+
+  seat.session.advance(1ms)
   expect seat.press("").contains("Your move")
   expect goods_marked(preview, "●") == listing(0, seat.game().duel.round.catalog[0])
+}
+
+test "the computer takes each of its turns by itself, and never the person's" {
+  var seat = Seat.against(:computer(:hard))
+  _ = seat.finish_round()
+  _ = seat.press("n")
+  while legal_moves(seat.game().duel.round.catalog).last() is some(move) {
+    played = seat.game().duel.round.turns.size
+    _ = seat.aim_at(move)
+    seat.session.advance(1m)
+    _ = seat.press("\r")
+    expect seat.game().duel.round.turns.size == played + 1
+
+    seat.session.advance(2s)
+    expect not seat.press("").contains(" picks ")
+  }
+
+  expect seat.game().duel.round.turns.size >= 4
 }
 
 test "the loser opens the next round between friends" {
