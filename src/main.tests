@@ -36,3 +36,20 @@ test "it says so if there's no terminal" {
   Terminal.attached = false
   expect main() == 1 and Log.lines.any(line => line.contains("can't use the terminal"))
 }
+
+// All that's drawn for the start of a match, with these arguments.
+fn first_deal(take arguments: List<Text>) -> List<u8> {
+  Env.arguments = arguments
+  Stdout.out.clear()
+  Stdin.after(1s, "\r")
+  Stdin.after(2s, "q")
+  expect main() == 0
+  Stdout.out
+}
+
+test "a seed repeats a deal, and without one the deals differ" {
+  run_as_written()
+  expect first_deal(["--seed", "21"]) == first_deal(["--seed", "21"])
+  expect first_deal(["--seed", "21"]) != first_deal(["--seed", "22"])
+  expect first_deal([]) != first_deal([])
+}

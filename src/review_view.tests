@@ -97,16 +97,21 @@ fn expect_review(edit seat: Seat) {
   blamed = remarks.find("lost the round")
   cause = if blamed is some(at) { "Move {at + 1} lost it." } else { "Not one slip" }
   winner = game.name_of(round.turns[round.turns.size - 1].player)
+  rows = List.filled_by(round.turns.size, at => {
+    turn = round.turns[at]
+    "{at + 1}. {game.name_of(turn.player)} {move_name(turn.move)} {remarks[at]}"
+  })
+
   for at, turn in reverse round.turns {
     screen = seat.press("")
     expect screen.contains("Move {at + 1} of {round.turns.size} ")
     expect screen.lines().any(line => line.starts_with(" {winner} won ") and line.contains(cause))
-    row = screen.lines().first_where(line => line.contains("▸ {at + 1}.")) else panic("no row")
-    expect row.replace("│", "").words().list().join(" ")
-      == "▸ {at + 1}. {game.name_of(turn.player)} {move_name(turn.move)} {remarks[at]}"
+    listed = screen.lines()[3..7].map(line => line.replace("│", "").words().list().join(" "))
+    expect listed.has("▸ {rows[at]}")
+    expect listed.all(row => row.is_empty() or row == "▸ {rows[at]}" or rows.has(row))
 
     stock = turn.before[turn.move.department].size
-    expect screen.contains("{department_title(turn.move.department)}: {stock} goods")
+    expect seat.highlighted().contains("{department_title(turn.move.department)}: {stock} goods")
     expect_preview(screen, turn.before, turn.move)
     expect_alternatives(edit seat, at, edit solver)
     _ = seat.press(up)
@@ -148,4 +153,12 @@ test "left and up undo right and down" {
   alternative = seat.press(right)
   expect seat.press("{right}{left}") == alternative and seat.press(left) == mistake
   expect seat.press(down).contains("Move 2 of") and seat.press(up) == mistake
+}
+
+test "browsing leaves an alternative, and shows the move that was played" {
+  var seat = Seat.against(:computer(:hard))
+  _ = seat.finish_round()
+  _ = seat.press("b")
+  reply = seat.press(down)
+  expect seat.press("b{right}").contains("Instead") and seat.press(down) == reply
 }

@@ -1,6 +1,6 @@
 // Reads a screen's text as a player would.
 import ./catalog { Catalog, Move }
-import ./goods { Good }
+import ./goods { Good, all_tags }
 import ./plain_game { words_of }
 import ./shop { article_name, department_title, filter_name, tag_name }
 
@@ -22,12 +22,17 @@ pub fn goods_marked(screen: Str, mark: Str) -> List<Text> {
   found.sorted()
 }
 
+// This goes by the filter's words, and not by the program's rules.
+fn kept_by(catalog: Catalog, move: Move) -> List<Good> {
+  (word, is_wanted) = (tag_name(move.filter.tag), move.filter.mode is :only)
+  catalog[move.department].filter(good => words_of(good).has(word) == is_wanted)
+}
+
 // Expects the screen to name the move, and to list each good of its department once, rightly
-// marked. It goes by the filter's words, and not by the program's rules.
+// marked.
 pub fn expect_preview(screen: Str, catalog: Catalog, move: Move) {
-  (shelf, word) = (catalog[move.department], tag_name(move.filter.tag))
-  kept = shelf.filter(good => words_of(good).has(word) == (move.filter.mode is :only))
-  removed = shelf.filter(good => not kept.has(good))
+  kept = kept_by(catalog, move)
+  removed = catalog[move.department].filter(good => not kept.has(good))
   outcome = if kept.is_empty() {
     "keeps nothing"
   } else if removed.is_empty() {
@@ -41,4 +46,15 @@ pub fn expect_preview(screen: Str, catalog: Catalog, move: Move) {
   )
   expect goods_marked(screen, "●") == listing(move.department, kept)
   expect goods_marked(screen, "×") == listing(move.department, removed)
+}
+
+// Expects the filter grid to count each tag in the move's department, before and after the move.
+pub fn expect_tag_counts(screen: Str, catalog: Catalog, move: Move) {
+  grid = screen.lines()[3..7].join(" ")
+  for tag in all_tags {
+    word = tag_name(tag)
+    now = catalog[move.department].count(good => words_of(good).has(word))
+    after = kept_by(catalog, move).count(good => words_of(good).has(word))
+    expect grid.contains("{word.pad_end(7)} {now}{if after == now { "" } else { "→{after}" }} ")
+  }
 }

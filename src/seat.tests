@@ -1,5 +1,6 @@
 // Plays the whole program by its keys, with no terminal.
 import extra/term_ui as ui
+import extra/tui { Frame }
 import ./app { App, opponents }
 import ./catalog { Move, legal_moves }
 import ./game { Game, Opponent }
@@ -29,8 +30,14 @@ pub fn Seat.game(self) -> Game { @app.game else panic("no match has started") }
 // Returns the text on the screen after these keys are typed.
 pub fn Seat.press(edit self, keys: Str) -> Text {
   @session.send_keys(keys)
-  frame = @session.render((edit provider) => with ui.View = edit provider { view.show(edit @app) })
-  frame.text()
+  @render().text()
+}
+
+// The text that's shown as selected.
+pub fn Seat.highlighted(edit self) -> Text { ui.highlighted_text(@render()) }
+
+fn Seat.render(edit self) -> Frame {
+  @session.render((edit provider) => with ui.View = edit provider { view.show(edit @app) })
 }
 
 // Steers the cursor to a move with the keys, and returns the screen that previews it.

@@ -1,8 +1,9 @@
 import ./catalog { Move, after_move, legal_moves }
 import ./computer { Level }
 import ./goods { Filter, Mode, all_tags }
-import ./screens { expect_preview, goods_marked, listing }
+import ./screens { expect_preview, expect_tag_counts, goods_marked, listing }
 import ./seat { Seat, down, right, shift_tab, up }
+import ./shop { department_title }
 import ./solver { Solver }
 
 // Plays a winning first move, after which the computer's reply can't end the round.
@@ -55,6 +56,8 @@ test "on every turn of a match, the screen previews the move that Enter then pla
       if not seat.game().is_computers_turn() { _ = seat.aim_at(choice) }
       (before, move, screen) = (seat.game().duel.round.catalog, seat.game().cursor, seat.press(""))
       expect_preview(screen, before, move)
+      expect_tag_counts(screen, before, move)
+      expect seat.highlighted().contains("{department_title(move.department)}: ")
       expect screen.lines()[23].ends_with("q quit")
 
       _ = seat.press("\r")
