@@ -16,6 +16,8 @@ pub type Duel { pub readonly round: Round, earlier_winners: List<Player> = [], d
 
 // The seed decides every round's catalog, whatever moves are played.
 pub fn Duel.new(seed: u64) -> Duel {
+  claim every player: Player { result.score(player) == 0 }
+
   var dealer = random.new(seed)
   round = Round.new(deal(:first, edit dealer), :one)
   Duel { round, dealer }

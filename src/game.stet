@@ -51,6 +51,9 @@ pub type Game {
     suits(level, @duel.round.catalog, @cursor)
   }
 
+  // The preview is always of a department that this round has.
+  claim @cursor.department < @duel.round.catalog.size
+
   // There's a review just when the round is over, and it's of that round.
   claim (@review is none) == any move: Move { allows(@duel.round.catalog, move) }
   claim if @review is some(review) { review.describes(@duel.round) }
