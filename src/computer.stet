@@ -62,7 +62,8 @@ spec fn is_stubborn(catalog: Catalog, move: Move) -> Bool {
 // Returns none if there's no legal move.
 pub fn choose_move(level: Level, catalog: Catalog, edit rng: Rng) -> Move? {
   claim (result is not none) == any move: Move { allows(catalog, move) }
-  claim if result is some(move) { allows(catalog, move) and suits(level, catalog, move) }
+  claim if result is some(move) { allows(catalog, move) }
+  claim if result is some(move) { suits(level, catalog, move) }
 
   // The hardest opponent never gives away a won position.
   claim if level is :hard and can_force_win(catalog) {
@@ -98,7 +99,11 @@ fn candidates(level: Level, catalog: Catalog) -> List<Move> {
 fn ends_round(catalog: Catalog, move: Move) -> Bool {
   claim if allows(catalog, move) { result == is_last(catalog, move) }
 
-  legal_moves(after_move(catalog, move)).is_empty()
+  replies = legal_moves(after_move(catalog, move))
+
+  // If there's any reply, the first one shows that the round goes on.
+  prove replies.is_empty() or allows(narrowed(catalog, move), replies[0])
+  replies.is_empty()
 }
 
 // Says whether a move lets the other player end the round with their reply.

@@ -62,16 +62,16 @@ pub data Note { verdict: Verdict, winning_moves: List<Move> }
 
 // The note lists just the moves that would have won, and its verdict is true of the move played.
 spec fn is_true_of(note: Note, turn: Turn, is_blamed: Bool) -> Bool {
-  (every move: Move {
+  (had_win, kept_win) = (can_force_win(turn.before), is_winning(turn.before, turn.move))
+  is_fair = match note.verdict {
+    :kept_the_win => kept_win
+    :missed_a_win | :lost_the_round => had_win and not kept_win
+    :had_no_win => not had_win
+  }
+
+  is_fair and is_blamed == (note.verdict is :lost_the_round) and every move: Move {
     note.winning_moves.has(move) == is_winning(turn.before, move)
-  })
-    and is_blamed == (note.verdict is :lost_the_round)
-    and match note.verdict {
-      :kept_the_win => is_winning(turn.before, turn.move)
-      :missed_a_win | :lost_the_round =>
-        can_force_win(turn.before) and not is_winning(turn.before, turn.move)
-      :had_no_win => not can_force_win(turn.before)
-    }
+  }
 }
 
 // A note on each turn of a round, and the place that the players have browsed to.
