@@ -87,7 +87,14 @@ fn candidates(level: Level, catalog: Catalog) -> List<Move> {
 
   moves = legal_moves(catalog)
   endings = moves.filter(move => ends_round(catalog, move))
+
+  // Ending the round keeps every promise at once, and otherwise there's no ending to miss.
+  prove every move in endings {
+    is_last(catalog, move) and is_winning(catalog, move) and is_safe(catalog, move)
+  }
+
   if not endings.is_empty() { return endings }
+  prove every move: Move { not is_last(catalog, move) }
 
   match level {
     :easy => moves
@@ -137,6 +144,9 @@ fn best_moves(catalog: Catalog) -> List<Move> {
 
   var solver = Solver.new()
   winning = solver.winning_moves(catalog)
+
+  // A reply that ended the round would be a winning one.
+  prove every move in winning { is_safe(catalog, move) }
   if not winning.is_empty() { return winning }
 
   most_stubborn(catalog, careful_moves(catalog), edit solver)
