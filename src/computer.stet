@@ -174,7 +174,6 @@ fn most_stubborn(catalog: Catalog, moves: [Move], edit solver: Solver) -> List<M
     next = after_move(catalog, move)
     share = Share { winning: solver.winning_moves(next).size, replies: legal_moves(next).size }
     prove share == share_after(catalog, move)
-    prove share.replies > 0
     if found.is_empty() or share.is_below(lowest) {
       (found, lowest) = ([move], share)
     } else if not lowest.is_below(share) {

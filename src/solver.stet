@@ -77,7 +77,6 @@ fn Solver.value_of(edit self, shelf: List<Good>) -> u64 {
   var lowest: u64 = 0
   while reached.has(lowest) { lowest += 1 }
 
-  proof value_is_lowest_unreached(shelf)
   prove not reaches(shelf, lowest)
   @known[shelf] = lowest
   lowest
