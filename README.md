@@ -21,19 +21,38 @@ The first round has one department. Later rounds have up to four, and each turn 
 Esc leaves the match for the menu, and q quits. In a preview, ● marks a good that stays and × one that goes, and `tin 10→4` says that 4 of the 10 tin goods would be left.
 
 ## What's proved
+**The rules**
+- "Only red" keeps just the red goods and "hide red" just the others, and so for every tag.
 - A filter can be played exactly when it removes a good and keeps one. Playing it passes the turn, and a player loses exactly when they're to move and no department has such a filter.
-- Moving the preview doesn't change the match. Playing a move leaves exactly the goods that its preview keeps, and the other departments as they were.
+- Moving the preview, or browsing a review, doesn't change the match. Playing a move leaves exactly the goods that its preview keeps, and the other departments as they were.
+- A match starts at 0 : 0, only the move that ends a round earns a point, and three points win. No round is skipped, or started after that.
+- Against the computer the person opens each round, and between friends a round's loser opens the next.
+
+**The opponents**
 - The solver is exact for any catalog: it calls a position won just when the player to move can force a win. It solves each department alone, and src/proofs/nim.stet proves the theorem that allows that.
-- Every opponent finds a legal move if there is one. The hardest, the Head Buyer, never gives away a won position, whatever keys are pressed during its turn.
-- The search for the losing move finds the loser's last move from a won position, and that move gave the win away. It finds none only if they never had a win.
+- Every opponent finds a legal move if there is one, and ends the round when it can. The Bargain Hunter and the Head Buyer avoid losing on the next move whenever that can be avoided.
+- The Head Buyer never gives away a won position, whatever keys are pressed during its turn. Nor does the Bargain Hunter, once the shop has 10 goods or fewer.
+- In a lost position, the Head Buyer's choice leaves the smallest share of winning replies, among the moves that don't lose at once if there are any. That each reply is counted just once is only tested.
+
+**The review**
+- There's a review exactly when a round is over, and it's of that round.
+- The move that it blames is the loser's last from a won position. They could force a win before it, and the winner could on every turn after it. It blames none only if the loser never had a win.
+- Its verdict on each move is right, and the moves that it says would have won are all those that would, and no others.
+
+**The screen**
+- During a round, the goods that are handed over to be drawn are those that the move under the cursor keeps and removes, in its own department.
+- In a review they're those of the turn being browsed, under the move that was played, or under one that would have won if an alternative is chosen.
+
+The screen's proofs stop there, before any text is laid out. All the proofs are about calls that finish without a panic.
 
 ## What's checked at run time
-The solver checks each deal, and the shop deals again until the player who opens can force a win.
+The solver checks each deal, and the shop deals again until the player who opens can force a win. It's proved that every round starts from such a deal.
 
 ## What's only tested
-- Which goods a tag such as "red" matches, and that "only" keeps them while "hide" removes them. The proofs take that as given.
-- The screen and the keys, including that the goods on the screen are those of the preview.
-- The review's remarks and alternatives, the score, and how strong the easier opponents are.
+- What the screen really shows. The tests play whole matches by the keys at 80 by 24, and read the goods, the tag counts and the review's remarks and alternatives on each turn. They try every filter on the largest shelf, and expect all 24 goods to be listed. Colors aren't checked.
+- What each key does, the computer's two-second pause, a window that's too small, and `--seed`.
+- The rounds' sizes, that a department's goods all differ, and that each tag starts on at least two of them.
+- That the easier opponents do make mistakes, and that each opponent varies its play among the moves that its rules allow.
 - That dealing and solving finish, and quickly. The slowest key that was measured took about 0.15 s.
 
-The solver, the opponents and the review are also compared with a slow search that shares none of their code.
+The solver, the opponents and the review's verdicts are also compared with a slow search that shares none of their code.
