@@ -162,3 +162,12 @@ test "browsing leaves an alternative, and shows the move that was played" {
   reply = seat.press(down)
   expect seat.press("b{right}").contains("Instead") and seat.press(down) == reply
 }
+
+test "the move that won the round isn't offered instead of itself" {
+  var seat = Seat.against(:friend)
+  _ = seat.finish_round()
+  last = seat.game().duel.round.turns.last() else panic("a round has moves")
+  for _ in legal_moves(last.before) {
+    expect not seat.press(right).contains("Instead, {move_name(last.move)} wins")
+  }
+}
