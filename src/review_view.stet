@@ -19,13 +19,17 @@ table remark(verdict: Verdict) -> (Str, Style) {
   :had_no_win     => ("had no winning move", muted)
 }
 
-// The board is that of the turn being browsed, with the move that was played or one that would have
-// won.
+// The board is that of the turn being browsed, with the move that was played or another one that
+// would have won.
 pub spec fn is_reviewing(game: Game, catalog: Catalog, move: Move) -> Bool {
   review = game.review else return false
   turn = game.duel.round.turns.get(review.turn) else return false
   catalog == turn.before
-    and if review.alternative is none { move == turn.move } else { is_winning(turn.before, move) }
+    and if review.alternative is none {
+      move == turn.move
+    } else {
+      move != turn.move and is_winning(turn.before, move)
+    }
 }
 
 pub fn review_screen(edit game: Game) {

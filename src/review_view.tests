@@ -72,11 +72,11 @@ fn fair_remarks(round: Round, edit solver: Solver) -> List<Text> {
   remarks
 }
 
-// Goes once around the moves that would have won on the turn that's showing.
+// Goes once around the other moves that would have won on the turn that's showing.
 fn expect_alternatives(edit seat: Seat, at: Size, edit solver: Solver) {
   turn = seat.game().duel.round.turns[at]
-  winning =
-    legal_moves(turn.before).filter(move => not solver.is_won(after_move(turn.before, move)))
+  others = legal_moves(turn.before).filter(move => move != turn.move)
+  winning = others.filter(move => not solver.is_won(after_move(turn.before, move)))
   expect seat.press("").contains("←→ winning moves") == not winning.is_empty()
   for move in winning {
     screen = seat.press(right)
