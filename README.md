@@ -11,7 +11,7 @@ The first round has one department. Later rounds have up to four, and each turn 
 | Key | On your turn | After a round |
 |-|-|-|
 | ↑ ↓, or k j | preview another filter | browse the moves |
-| ← →, or h l | preview another filter | preview the moves that would have won |
+| ← →, or h l | preview another filter | preview the other moves that would have won |
 | Space | switch between "only" and "hide" | |
 | Tab, Shift-Tab | change department | |
 | Enter | play the filter | |
@@ -37,11 +37,11 @@ Esc leaves the match for the menu, and q quits. In a preview, ● marks a good t
 **The review**
 - There's a review exactly when a round is over, and it's of that round.
 - The move that it blames is the loser's last from a won position. They could force a win before it, and the winner could on every turn after it. It blames none only if the loser never had a win.
-- Its verdict on each move is right, and the moves that it says would have won are all those that would, and no others.
+- Its verdict on each move is right, and the alternatives that it offers are exactly the other moves that would have won.
 
 **The screen**
 - During a round, the goods that are handed over to be drawn are those that the move under the cursor keeps and removes, in its own department.
-- In a review they're those of the turn being browsed, under the move that was played, or under one that would have won if an alternative is chosen.
+- In a review they're those of the turn being browsed, under the move that was played, or under another that would have won if an alternative is chosen.
 
 The screen's proofs stop there, before any text is laid out. All the proofs are about calls that finish without a panic.
 

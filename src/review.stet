@@ -58,9 +58,9 @@ pub spec fn is_decided_by(round: Round, blamed: Size?) -> Bool {
 // What a move did to its player's chances.
 pub type Verdict = kept_the_win | missed_a_win | lost_the_round | had_no_win
 
-pub data Note { verdict: Verdict, winning_moves: List<Move> }
+pub data Note { verdict: Verdict, alternatives: List<Move> }
 
-// The note lists just the moves that would have won, and its verdict is true of the move played.
+// The note's verdict is true of the move played, and it lists just the others that would have won.
 spec fn is_true_of(note: Note, turn: Turn, is_blamed: Bool) -> Bool {
   (had_win, kept_win) = (can_force_win(turn.before), is_winning(turn.before, turn.move))
   is_fair = match note.verdict {
@@ -70,7 +70,7 @@ spec fn is_true_of(note: Note, turn: Turn, is_blamed: Bool) -> Bool {
   }
 
   is_fair and is_blamed == (note.verdict is :lost_the_round) and every move: Move {
-    note.winning_moves.has(move) == is_winning(turn.before, move)
+    note.alternatives.has(move) == (move != turn.move and is_winning(turn.before, move))
   }
 }
 
@@ -79,12 +79,12 @@ pub type Review {
   pub readonly notes: List<Note>,
   pub readonly lost_at: Size?,
   pub readonly turn: Size,
-  // Which of that turn's winning moves is being previewed, in place of the one that was played.
+  // Which of that turn's alternatives is being previewed, in place of the one that was played.
   pub readonly alternative: Size? = none,
 }
   claim @turn < @notes.size
   claim if @lost_at is some(at) { at < @notes.size }
-  claim if @alternative is some(place) { place < @notes[@turn].winning_moves.size }
+  claim if @alternative is some(place) { place < @notes[@turn].alternatives.size }
 
 // All that the review says is true of this round.
 pub spec fn Review.describes(self, round: Round) -> Bool {
@@ -121,7 +121,7 @@ pub fn Review.new(round: Round) -> Review {
       :missed_a_win
     }
 
-    notes.push(Note { verdict, winning_moves })
+    notes.push(Note { verdict, alternatives: winning_moves.filter(move => move != turn.move) })
   }
 
   Review { notes, lost_at, turn: notes.size - 1 }
@@ -143,18 +143,18 @@ pub fn Review.go_to_losing_turn(edit self) {
   @alternative = none
 }
 
-// Goes around a ring of the move that was played and each move that would have won.
+// Goes around a ring of the move that was played and each other one that would have won.
 pub fn Review.turn_alternative(edit self, steps: Int) {
   claim @agrees_with(old self)
 
-  count = @notes[@turn].winning_moves.size
+  count = @notes[@turn].alternatives.size
   place = ((@alternative else count) + steps).floor_mod(count + 1)
   @alternative = if place == count { none } else { place }
 }
 
 pub fn Review.alternative_move(self) -> Move? {
   claim (result is none) == (@alternative is none)
-  claim if result is some(move) { @notes[@turn].winning_moves.has(move) }
+  claim if result is some(move) { @notes[@turn].alternatives.has(move) }
 
-  @notes[@turn].winning_moves[try @alternative]
+  @notes[@turn].alternatives[try @alternative]
 }

@@ -71,7 +71,7 @@ fn turn_row(game: Game, review: Review, at: Size) {
 // Says who won and why, or else which alternative is being previewed.
 fn result_line(game: Game, review: Review) {
   if review.alternative_move() is some(move) {
-    choices = review.notes[review.turn].winning_moves.size.with_noun("move", "moves")
+    choices = review.notes[review.turn].alternatives.size.with_noun("move", "moves")
     return ui.label(" Instead, {move_name(move)} wins ({choices} would).", style: Style {
       color: :green,
       bold: true,
@@ -101,7 +101,7 @@ fn review_keys(edit game: Game) {
   review = game.review else return
   var hints: List<(Str, Str)> = [("↑↓", "browse")]
   if review.lost_at is not none { hints.push(("b", "losing move")) }
-  if not review.notes[review.turn].winning_moves.is_empty() { hints.push(("←→", "winning moves")) }
+  if not review.notes[review.turn].alternatives.is_empty() { hints.push(("←→", "winning moves")) }
   if game.duel.champion() is none { hints.push(("n", "next round")) }
   match_hints(hints)
 
