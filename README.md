@@ -25,8 +25,8 @@ Esc leaves the match for the menu, and q quits. In a preview, ● marks a good t
 - "Only red" keeps just the red goods and "hide red" just the others, and so for every tag.
 - A filter can be played exactly when it removes a good and keeps one. Playing it passes the turn, and a player loses exactly when they're to move and no department has such a filter.
 - Moving the preview, or browsing a review, doesn't change the match. Playing a move leaves exactly the goods that its preview keeps, and the other departments as they were.
-- A match starts at 0 : 0, only the move that ends a round earns a point, and three points win. The next round can start only when this one is over and the match isn't.
-- Against the computer the person opens each round, and between friends a round's loser opens the next.
+- A match starts at 0 : 0, only the move that ends a round earns a point, no point is ever lost, and three points win. The next round can start only when this one is over and the match isn't.
+- The opponent stays the same for the whole match. Against the computer the person opens each round, and between friends a round's loser opens the next.
 
 **The opponents**
 - The solver is exact for any catalog: it calls a position won just when the player to move can force a win. It solves each department alone, and src/proofs/nim.stet proves the theorem that allows that.

@@ -25,6 +25,7 @@ pub fn Duel.new(seed: u64) -> Duel {
 
 pub fn Duel.round_number(self) -> Int {
   claim 1 <= result <= 5
+  claim result == @score(:one) + @score(:two) + Int(@round.winner() is none)
 
   @earlier_winners.size + 1
 }

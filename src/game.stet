@@ -58,7 +58,13 @@ pub type Game {
   claim (@review is none) == any move: Move { allows(@duel.round.catalog, move) }
   claim if @review is some(review) { review.describes(@duel.round) }
 
+  // The opponent who was chosen plays the whole match.
+  claim every method { @opponent == old @opponent }
+
 pub fn Game.new(opponent: Opponent, seed: u64) -> Game {
+  claim result.opponent == opponent
+  claim every player: Player { result.duel.score(player) == 0 }
+
   var rng = random.new(seed)
   duel = Duel.new(rng.next())
   Game { opponent, duel, rng }
@@ -109,6 +115,13 @@ pub fn Game.play_cursor(edit self) {
       and @duel.round.to_move != old @duel.round.to_move
   }
 
+  // Only the move that ends a round changes the score, by a point for whoever played it.
+  claim every player: Player {
+    @duel.score(player)
+      == (old @duel).score(player)
+        + Int(allows(before, move) and player == old @duel.round.to_move and @review is not none)
+  }
+
   if not @duel.play(@cursor) { return }
   if @duel.round.winner() is not none { @review = Review.new(@duel.round) }
   if @opponent is :computer(level) and @duel.round.to_move is :two {
@@ -138,6 +151,7 @@ pub fn Game.go_to_losing_turn(edit self) {
 pub fn Game.start_next_round(edit self) {
   spec may_start = (old @review) is not none and (old @duel).champion() is none
   claim if not may_start { identical(self, old self) }
+  claim every player: Player { @duel.score(player) == (old @duel).score(player) }
   claim if may_start {
     @duel.round.turns.is_empty()
       and @duel.round.to_move
