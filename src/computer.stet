@@ -59,19 +59,22 @@ spec fn is_stubborn(catalog: Catalog, move: Move) -> Bool {
   }
 }
 
+// What a level that plays perfectly promises of its move in a lost position.
+pub spec fn holds_out(level: Level, catalog: Catalog, move: Move) -> Bool {
+  if plays_perfectly(level, catalog) and not can_force_win(catalog) { is_stubborn(catalog, move) }
+}
+
 // Returns none if there's no legal move.
 pub fn choose_move(level: Level, catalog: Catalog, edit rng: Rng) -> Move? {
   claim (result is not none) == any move: Move { allows(catalog, move) }
   claim if result is some(move) { allows(catalog, move) }
-  claim if result is some(move) { suits(level, catalog, move) }
+  claim if result is some(move) {
+    suits(level, catalog, move) and holds_out(level, catalog, move)
+  }
 
   // The hardest opponent never gives away a won position.
   claim if level is :hard and can_force_win(catalog) {
     result is some(move) and is_winning(catalog, move)
-  }
-
-  claim if plays_perfectly(level, catalog) and not can_force_win(catalog) and result is some(move) {
-    is_stubborn(catalog, move)
   }
 
   rng.choice(candidates(level, catalog))
@@ -81,9 +84,7 @@ pub fn choose_move(level: Level, catalog: Catalog, edit rng: Rng) -> Move? {
 fn candidates(level: Level, catalog: Catalog) -> List<Move> {
   claim result.is_empty() == not any move: Move { allows(catalog, move) }
   claim every move in result { suits(level, catalog, move) }
-  claim if plays_perfectly(level, catalog) and not can_force_win(catalog) {
-    every move in result { is_stubborn(catalog, move) }
-  }
+  claim every move in result { holds_out(level, catalog, move) }
 
   moves = legal_moves(catalog)
   endings = moves.filter(move => ends_round(catalog, move))

@@ -1,7 +1,7 @@
 // A match at the keyboard: the filter under the cursor, and what the players can do with it.
 import random { Rng }
 import ./catalog { Move, allows }
-import ./computer { Level, choose_move, suits }
+import ./computer { Level, choose_move, holds_out, suits }
 import ./duel { Duel }
 import ./goods { Filter }
 import ./review { Review }
@@ -60,6 +60,11 @@ pub type Game {
 
   // The opponent who was chosen plays the whole match.
   claim every method { @opponent == old @opponent }
+
+  // Once the computer has picked a move, nothing changes its mind.
+  claim every method {
+    if (old self).is_computers_turn() and identical(@duel, old @duel) { @cursor == old @cursor }
+  }
 
 pub fn Game.new(opponent: Opponent, seed: u64) -> Game {
   claim result.opponent == opponent
@@ -120,6 +125,11 @@ pub fn Game.play_cursor(edit self) {
     @duel.score(player)
       == (old @duel).score(player)
         + Int(allows(before, move) and player == old @duel.round.to_move and @review is not none)
+  }
+
+  // A computer that's lost picks its reply as its level promises.
+  claim if allows(before, move) and @opponent is :computer(level) and @duel.round.to_move is :two {
+    @review is not none or holds_out(level, @duel.round.catalog, @cursor)
   }
 
   if not @duel.play(@cursor) { return }
