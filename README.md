@@ -36,7 +36,7 @@ Esc leaves the match for the menu, and q quits. In a preview, ● marks a good t
 
 **The review**
 - There's a review exactly when a round is over, and it's of that round.
-- The move that it blames is the loser's last from a won position. They could force a win before it, and the winner could on every turn after it. It blames none only if the loser never had a win.
+- The move that it blames is the loser's last from a won position. They could force a win before it, and the winner could on every turn after it. It blames none only if the loser never had a win. Going back to the losing move always lands on it.
 - Its verdict on each move is right, and the alternatives that it offers are exactly the other moves that would have won.
 
 **The screen**

@@ -154,6 +154,11 @@ pub fn Game.turn_alternative(edit self, steps: Int) {
 pub fn Game.go_to_losing_turn(edit self) {
   claim identical(@duel, old @duel)
 
+  // The players can always get back to the move that lost the round.
+  claim if @review is some(shown) and shown.lost_at is some(at) {
+    shown.turn == at and shown.alternative is none
+  }
+
   if edit @review is some(review) { review.go_to_losing_turn() }
 }
 
