@@ -23,7 +23,7 @@ Esc leaves the match for the menu, and q quits. In a preview, ● marks a good t
 ## What's proved
 **The rules**
 - "Only red" keeps just the red goods and "hide red" just the others, and so for every tag.
-- A filter can be played exactly when it removes a good and keeps one. Playing it passes the turn, and a player loses exactly when they're to move and no department has such a filter.
+- A filter can be played exactly when it removes a good and keeps one, and the reason for refusing one is right. Playing it passes the turn, and a player loses exactly when they're to move and no department has such a filter.
 - Moving the preview, or browsing a review, doesn't change the match. Playing a move leaves exactly the goods that its preview keeps, and the other departments as they were.
 - A match starts at 0 : 0, only the move that ends a round earns a point, no point is ever lost, and three points win. The next round can start only when this one is over and the match isn't.
 - The opponent stays the same for the whole match. Against the computer the person opens each round, and between friends a round's loser opens the next.
@@ -32,7 +32,7 @@ Esc leaves the match for the menu, and q quits. In a preview, ● marks a good t
 - The solver is exact for any catalog: it calls a position won just when the player to move can force a win. It solves each department alone, and src/proofs/nim.stet proves the theorem that allows that.
 - Every opponent finds a legal move if there is one, and ends the round when it can. The Bargain Hunter and the Head Buyer avoid losing on the next move whenever that can be avoided.
 - The Head Buyer never gives away a won position, whatever keys are pressed during its turn. Nor does the Bargain Hunter, once the shop has 10 goods or fewer.
-- In a lost position, the Head Buyer's choice leaves the smallest share of winning replies, among the moves that don't lose at once if there are any. That each reply is counted just once is only tested.
+- In a lost position, the Head Buyer's choice leaves the smallest share of winning replies, among the moves that don't lose at once if there are any. Each legal filter counts as one reply.
 
 **The review**
 - There's a review exactly when a round is over, and it's of that round.

@@ -24,12 +24,15 @@ pub fn is_legal(catalog: Catalog, move: Move) -> Bool {
 
 pub fn legal_moves(catalog: Catalog) -> List<Move> {
   claim every move: Move { result.has(move) == allows(catalog, move) }
+  claim result.all_distinct(move => move)
 
   var moves = List<Move>()
   for department, shelf in catalog {
     invariant every move: Move {
       moves.has(move) == (move.department < department and allows(catalog, move))
     }
+
+    invariant moves.all_distinct(move => move)
 
     moves.append(legal_filters(shelf).map(filter => Move { department, filter }))
   }

@@ -85,6 +85,7 @@ pub fn Filter.preview(self, shelf: [Good]) -> Preview {
 // Says why this filter can't be played on a shelf, or returns none if it can.
 pub fn Filter.refusal(self, shelf: [Good]) -> Refusal? {
   claim (result is none) == narrows(self, shelf)
+  claim (result == :keeps_nothing) == left_by(self, shelf).is_empty()
 
   kept = shelf.count(good => @keeps(good))
   if kept == 0 { :keeps_nothing } else if kept == shelf.size { :removes_nothing } else { none }
@@ -92,12 +93,14 @@ pub fn Filter.refusal(self, shelf: [Good]) -> Refusal? {
 
 pub fn legal_filters(shelf: [Good]) -> List<Filter> {
   claim every filter: Filter { result.has(filter) == narrows(filter, shelf) }
+  claim result.all_distinct(filter => filter)
 
   all_filters().filter(filter => filter.refusal(shelf) is none)
 }
 
 fn all_filters() -> List<Filter> {
   claim every filter: Filter { result.has(filter) }
+  claim result.all_distinct(filter => filter)
 
   all_tags.map(tag => Filter { mode: :only, tag })
     + all_tags.map(tag => Filter { mode: :hide, tag })
