@@ -30,6 +30,7 @@ Esc leaves the match for the menu, and q quits. In a preview, ● marks a good t
 
 **The opponents**
 - The solver is exact for any catalog: it calls a position won just when the player to move can force a win. It solves each department alone, and src/proofs/nim.stet proves the theorem that allows that.
+- Solving a catalog, choosing the computer's move and reviewing a round always finish.
 - Every opponent finds a legal move if there is one, and ends the round when it can. The Bargain Hunter and the Head Buyer avoid losing on the next move whenever that can be avoided.
 - The Head Buyer never gives away a won position, whatever keys are pressed during its turn. Nor does the Bargain Hunter, once the shop has 10 goods or fewer.
 - In a lost position, the Head Buyer's choice leaves the smallest share of winning replies, among the moves that don't lose at once if there are any. Each legal filter counts as one reply.
@@ -53,6 +54,6 @@ The solver checks each deal, and the shop deals again until the player who opens
 - What each key does, the computer's two-second pause, a window that's too small, and `--seed`.
 - The rounds' sizes, that a department's goods all differ, and that each tag starts on at least two of them.
 - That the easier opponents do make mistakes, and that each opponent varies its play among the moves that its rules allow.
-- That dealing and solving finish, and quickly. The slowest key that was measured took about 0.15 s.
+- That dealing finishes, and that the game is quick. The slowest key that was measured took about 0.15 s.
 
 The solver, the opponents and the review's verdicts are also compared with a slow search that shares none of their code.

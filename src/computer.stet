@@ -66,6 +66,7 @@ pub spec fn holds_out(level: Level, catalog: Catalog, move: Move) -> Bool {
 
 // Returns none if there's no legal move.
 pub fn choose_move(level: Level, catalog: Catalog, edit rng: Rng) -> Move? {
+  claim terminates
   claim (result is not none) == any move: Move { allows(catalog, move) }
   claim if result is some(move) { allows(catalog, move) }
   claim if result is some(move) {

@@ -101,6 +101,7 @@ pub spec fn Review.agrees_with(self, other: Review) -> Bool {
 // Opens at the round's last move.
 pub fn Review.new(round: Round) -> Review {
   require round.winner() is not none, not round.turns.is_empty()
+  claim terminates
   claim result.describes(round)
   claim result.turn == round.turns.size - 1 and result.alternative is none
 

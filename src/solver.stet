@@ -32,6 +32,7 @@ pub fn Solver.new() -> Solver { Solver { known: Map() } }
 // Says whether the player to move can force a win.
 pub fn Solver.is_won(edit self, catalog: Catalog) -> Bool {
   claim result == can_force_win(catalog) by { sprague_grundy(catalog) }
+  claim terminates
 
   var total: u64 = 0
   for at, shelf in catalog {
@@ -61,6 +62,7 @@ pub fn Solver.winning_moves(edit self, catalog: Catalog) -> List<Move> {
 
 // A shelf's nim value is the lowest one that no legal filter leads to.
 fn Solver.value_of(edit self, shelf: List<Good>) -> u64 {
+  decreases shelf.size
   claim result == nim_value(shelf)
 
   if @known.get(shelf) is some(value) { return value }
@@ -75,7 +77,11 @@ fn Solver.value_of(edit self, shelf: List<Good>) -> u64 {
   }
 
   var lowest: u64 = 0
-  while reached.has(lowest) { lowest += 1 }
+  while reached.has(lowest) {
+    decreases shelf.size - lowest
+
+    lowest += 1
+  }
 
   prove not reaches(shelf, lowest)
   @known[shelf] = lowest
