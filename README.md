@@ -50,7 +50,7 @@ The screen's proofs stop there, before any text is laid out. All the proofs are 
 The solver checks each deal, and the shop deals again until the player who opens can force a win. It's proved that every round starts from such a deal.
 
 ## What's only tested
-- What the screen really shows. The tests play whole matches by the keys at 80 by 24, and read the goods, the tag counts and the review's remarks and alternatives on each turn. They try every filter on the largest shelf, and expect all 24 goods to be listed. Colors aren't checked.
+- What the screen really shows. The tests play whole matches by the keys at 80 by 24, and read the goods, the tag counts and the review's remarks and alternatives on each turn. They try every filter on the largest shelf, and expect all 24 goods to be listed. They check the ink of each color's name, but not the players' or the remarks' colors.
 - What each key does, the computer's two-second pause, a window that's too small, and `--seed`.
 - The rounds' sizes, that a department's goods all differ, and that each tag starts on at least two of them.
 - That the easier opponents do make mistakes, and that each opponent varies its play among the moves that its rules allow.

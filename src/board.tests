@@ -2,19 +2,24 @@ import random
 import ./catalog { after_move }
 import ./deal { deal }
 import ./goods { Filter, all_tags }
-import ./samples { blue_tin, hide, only, red_tin, square }
+import ./samples { blue_tin, hide, only, red_tin, red_wood, square }
 import ./screens { goods_marked, listing }
 
 // Draws the board in the room that it has on an 80 by 24 screen.
-fn drawn(catalog: Catalog, move: Move) -> Text {
+fn frame_of(catalog: Catalog, move: Move) -> Frame {
   var session = ui.Session.new((80, 21))
-  frame = session.render((edit provider) => with ui.View = edit provider {
+  session.render((edit provider) => with ui.View = edit provider {
     department_tabs(catalog, move.department)
     filter_panel(catalog, move)
     preview_panel(catalog, move)
   })
+}
 
-  frame.text()
+fn drawn(catalog: Catalog, move: Move) -> Text { frame_of(catalog, move).text() }
+
+// The style of this word on each row that has it, from the top.
+fn styles_of(frame: Frame, word: Str) -> List<Style> {
+  frame.runs().filter_map(row => row.first_where(run => run.text.words().has(word))?.style)
 }
 
 test "the screen shows just what each filter would leave of the largest shelf" {
@@ -47,4 +52,25 @@ test "a department with no legal filter is marked as done" {
   screen = drawn([[red_tin], [red_tin, blue_tin]], only(1, :color(:red)))
   expect screen.contains("Kitchen: done") and screen.contains("Garden: 2 goods")
   expect screen.contains("● dibber   red   tin   small  work")
+}
+
+test "a color is written in its own ink, unless its good is removed and so dimmed" {
+  inks: List<(Color, tui.Color)> = [
+    (:red, :red),
+    (:blue, :numbered(33)),
+    (:green, :green),
+    (:gold, :yellow),
+  ]
+
+  (color, shade) = each(inks)
+  shelf: List<Good> = [Good { ..red_tin, color }, Good { ..red_wood, color }]
+  [in_grid, kept, removed] = styles_of(
+    frame_of([shelf], only(0, :material(:tin))),
+    color.name,
+  ) else {
+    panic("the color should be in the grid and on both goods")
+  }
+
+  expect in_grid == Style { color: shade } and kept == Style { color: shade }
+  expect removed == Style { dim: true }
 }
