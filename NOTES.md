@@ -1,9 +1,11 @@
 # Notes
 
 ## Open questions about the spec
-- **What is a filter?** The spec doesn't say. Here it's "only red" or "hide red", for any one color, material, size or use. With "only" alone, a round would last four moves at most.
+- **What is a filter?** The spec doesn't say. Here it's "only red" or "hide red", for any one color, material, size or use. With "only" alone, a department would last four moves at most.
 - **What does a choice of departments mean?** Here a filter narrows just the department that it's played in, and has to keep at least one good there. A player loses when no department has a legal filter.
 - **Which move lost the game?** Here it's the last move that the loser made while they could still have forced a win. A loser who never could has no such move.
+- **Is "the game" a round or the match?** Here it's a round: its review is gone once the next round starts, so a finished match shows only its last round. The alternative is to keep every round's review.
+- **Should one key be able to end a match?** Here nothing is saved, and Esc and q abandon a match without asking. On a slow link, an arrow key whose bytes arrive over 50 ms apart is read as Esc, and abandons it too. The alternative is to ask first, or to let the menu resume the match.
 
 ## Rules that must always hold
 1. A filter can be played exactly when it removes at least one good and keeps at least one.
@@ -22,4 +24,3 @@
 - In a lost position, the Head Buyer avoids losing on the next move if it can, and either way then leaves the smallest share of winning replies. Each legal filter counts as one reply.
 - The computer's move is previewed for two seconds before it's played. Enter skips the wait.
 - In a window that's too small, the match waits and only q works.
-- Nothing is saved. Esc and q abandon a match without asking.
