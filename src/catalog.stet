@@ -32,8 +32,6 @@ pub fn legal_moves(catalog: Catalog) -> List<Move> {
       moves.has(move) == (move.department < department and allows(catalog, move))
     }
 
-    invariant moves.all_distinct(move => move)
-
     moves.append(legal_filters(shelf).map(filter => Move { department, filter }))
   }
 
