@@ -109,7 +109,7 @@ pub fn Review.new(round: Round) -> Review {
   var solver = Solver.new(), notes = List<Note>()
   for at, turn in round.turns {
     invariant notes.size == at
-    invariant every i, note in notes { is_true_of(note, round.turns[i], i == lost_at) }
+    invariant every i, earlier in notes { is_true_of(earlier, round.turns[i], i == lost_at) }
 
     winning_moves = solver.winning_moves(turn.before)
     verdict: Verdict = if at == lost_at {
@@ -122,7 +122,11 @@ pub fn Review.new(round: Round) -> Review {
       :missed_a_win
     }
 
-    notes.push(Note { verdict, alternatives: winning_moves.filter(move => move != turn.move) })
+    note = Note { verdict, alternatives: winning_moves.filter(move => move != turn.move) }
+
+    // Judging this turn by itself spares the prover a long search.
+    prove is_true_of(note, turn, at == lost_at)
+    notes.push(note)
   }
 
   Review { notes, lost_at, turn: notes.size - 1 }
