@@ -44,7 +44,7 @@ Esc leaves the match for the menu, and q quits. In a preview, ● marks a good t
 - During a round, the goods that are handed over to be drawn are those that the move under the cursor keeps and removes, in its own department.
 - In a review they're those of the turn being browsed, under the move that was played, or under another that would have won if an alternative is chosen.
 
-The screen's proofs stop there, before any text is laid out. All the proofs are about calls that finish without a panic.
+The screen's proofs stop there, before any text is laid out. None of the proofs rules out a panic.
 
 ## What's checked at run time
 The solver checks each deal, and the shop deals again until the player who opens can force a win. It's proved that every round starts from such a deal.
