@@ -1,10 +1,6 @@
 # Notes
 
 ## Open questions about the spec
-- **What is a filter?** The spec doesn't say. Here it's "only red" or "hide red", for any one color, material, size or use. With "only" alone, a department would last four moves at most.
-- **What does a choice of departments mean?** Here a filter narrows just the department that it's played in, and has to keep at least one good there. A player loses when no department has a legal filter.
-- **Which move lost the game?** Here it's the last move that the loser made while they could still have forced a win. A loser who never could has no such move.
-- **Is "the game" a round or the match?** Here it's a round: its review is gone once the next round starts, so a finished match shows only its last round. The alternative is to keep every round's review.
 - **Should one key be able to end a match?** Here nothing is saved, and Esc and q abandon a match without asking. On a slow link, an arrow key whose bytes arrive over 50 ms apart is read as Esc, and abandons it too. The alternative is to ask first, or to let the menu resume the match.
 
 ## Rules that must always hold
@@ -16,6 +12,10 @@
 6. Whoever opens a round can win it, even against perfect play.
 
 ## Other rules
+- A filter is "only red" or "hide red", for any one color, material, size or use.
+- A filter narrows just the department that it's played in, and has to keep at least one good there.
+- The move that lost the game is the last one that the loser made while they could still have forced a win. A loser who never could has no such move.
+- The game that players browse is the round. Its review ends when the next round starts, so a finished match shows only its last round.
 - The five rounds have 1 department of 24 goods, 2 of 16, 3 of 12, 3 of 16 and 4 of 12.
 - No two goods in a department have all the same tags, and each tag starts on at least two of them, so no first move finishes a department.
 - Against the computer, the person opens every round. Between friends, Player 1 opens the first, and a round's loser opens the next.
