@@ -32,9 +32,9 @@ pub spec fn is_reviewing(game: Game, catalog: Catalog, move: Move) -> Bool {
     }
 }
 
-pub fn review_screen(edit game: Game) {
-  claim before preview_panel(catalog, move) { is_reviewing(old game, catalog, move) }
-  claim if (old game).review is not none { preview_panel called }
+pub fn review_screen(game: Game) {
+  claim before preview_panel(catalog, move) { is_reviewing(game, catalog, move) }
+  claim if game.review is not none { preview_panel called }
 
   review = game.review else return
   turn = game.duel.round.turns[review.turn]
@@ -43,7 +43,6 @@ pub fn review_screen(edit game: Game) {
   turn_list(game, review)
   preview_panel(turn.before, move)
   result_line(game, review)
-  review_keys(edit game)
 }
 
 fn turn_list(game: Game, review: Review) {
@@ -91,7 +90,7 @@ fn result_line(game: Game, review: Review) {
   })
 }
 
-fn review_keys(edit game: Game) {
+pub fn review_keys(edit game: Game) {
   if is_pressed_toward(:up) { game.browse_review(-1) }
   if is_pressed_toward(:down) { game.browse_review(1) }
   if is_pressed_toward(:left) { game.turn_alternative(-1) }

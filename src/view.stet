@@ -6,7 +6,7 @@ import ./board {
 }
 import ./controls { is_pressed_toward, key_hints, match_hints }
 import ./game { Game, Opponent }
-import ./review_view { review_screen }
+import ./review_view { review_keys, review_screen }
 import ./shop { filter_name, move_name, shop_name }
 import ./tag_grid { Direction }
 
@@ -30,10 +30,12 @@ pub fn show(edit app: App) {
     if columns < min_columns or rows < min_rows {
       ui.text("Make the window at least {min_columns} by {min_rows}, or press q to quit.")
     } else if edit app.game is some(game) {
-      match_screen(edit game)
+      match_screen(game)
+      match_keys(edit game)
       if ui.is_pressed(:escape) { app.game = none }
     } else {
-      menu_screen(edit app)
+      menu_screen(app)
+      menu_keys(edit app)
     }
   })
 
@@ -47,7 +49,7 @@ table description(opponent: Opponent) -> Str {
   :friend            => "two players at one keyboard"
 }
 
-fn menu_screen(edit app: App) {
+fn menu_screen(app: App) {
   ui.panel(shop_name, height: :fill, gap: 1, padding: (3, 1), () => {
     ui.label("L A S T   F I L T E R   W I N S", style: player_style(:one))
     for paragraph in rules { ui.text(paragraph) }
@@ -65,32 +67,38 @@ fn menu_screen(edit app: App) {
       }
     )
   })
+}
 
+fn menu_keys(edit app: App) {
   if is_pressed_toward(:up) { app.move_in_menu(-1) }
   if is_pressed_toward(:down) { app.move_in_menu(1) }
   if ui.is_pressed(:enter) { app.start_game() }
   key_hints([("↑↓", "opponent"), ("Enter", "start"), ("q", "quit")])
 }
 
-fn match_screen(edit game: Game) {
+fn match_screen(game: Game) {
   // During a round, what's previewed is the move that Enter would play.
   claim before preview_panel(catalog, move) {
-    (old game).review is not none
-      or (catalog == (old game).duel.round.catalog and move == (old game).cursor)
+    game.review is not none or (catalog == game.duel.round.catalog and move == game.cursor)
   }
 
   claim preview_panel called
 
   score_line(game)
-  if game.review is not none { return review_screen(edit game) }
+  if game.review is not none { return review_screen(game) }
 
   department_tabs(game.duel.round.catalog, game.cursor.department)
   filter_panel(game.duel.round.catalog, game.cursor)
   preview_panel(game.duel.round.catalog, game.cursor)
-  if game.is_computers_turn() {
+  turn_line(game)
+}
+
+fn match_keys(edit game: Game) {
+  if game.review is not none {
+    review_keys(edit game)
+  } else if game.is_computers_turn() {
     computers_turn(edit game)
   } else {
-    turn_line(game)
     turn_keys(edit game)
   }
 }
@@ -113,7 +121,6 @@ fn prompt(game: Game) -> Text {
 }
 
 fn computers_turn(edit game: Game) {
-  turn_line(game)
   timer = "computer's move {game.duel.round.turns.size}"
   if ui.after(timer, computer_pause) or ui.is_pressed(:enter) { game.play_cursor() }
   match_hints([("Enter", "don't wait")])
