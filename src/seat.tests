@@ -10,6 +10,7 @@ pub const up = "\x1b[A"
 pub const down = "\x1b[B"
 pub const left = "\x1b[D"
 pub const right = "\x1b[C"
+pub const escape = "\x1b"
 pub const shift_tab = "\x1b[Z"
 
 pub data Seat { app: App, session: ui.Session }
@@ -51,6 +52,11 @@ pub fn Seat.aim_at(edit self, move: Move) -> Text {
 
   expect @game().cursor == move
   @press("")
+}
+
+pub fn Seat.play(edit self, move: Move) -> Text {
+  _ = @aim_at(move)
+  @press("\r")
 }
 
 // Plays the first legal move on each person's turn until the round is over.
