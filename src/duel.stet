@@ -1,6 +1,6 @@
 // A match of up to five rounds, each with a new catalog.
 import random { Rng }
-import ./catalog { Move }
+import ./catalog { Move, allows }
 import ./deal { Stage, deal }
 import ./round { Player, Round }
 import ./solver { can_force_win }
@@ -39,6 +39,19 @@ pub fn Duel.champion(self) -> Player? {
   claim every player: Player { (result == player) == (@score(player) >= 3) }
 
   Player.all.first_where(player => @score(player) >= rounds_to_win)
+}
+
+// This is the earlier match with nothing lost. It's in the same round, with all of its moves and
+// the same catalogs to come, or else that round was over and this is the next.
+pub spec fn Duel.carries_on_from(self, earlier: Duel) -> Bool {
+  if @earlier_winners == earlier.earlier_winners {
+    @round.opening() == earlier.round.opening()
+      and @round.turns.first_items(earlier.round.turns.size) == earlier.round.turns
+      and identical(@dealer, earlier.dealer)
+  } else {
+    @earlier_winners == earlier.earlier_winners + [earlier.round.to_move.rival()]
+      and every move: Move { not allows(earlier.round.catalog, move) }
+  }
 }
 
 pub fn Duel.play(edit self, move: Move) -> Bool {

@@ -75,6 +75,10 @@ pub fn Game.new(opponent: Opponent, seed: u64) -> Game {
   Game { opponent, duel, rng }
 }
 
+pub spec fn Game.carries_on_from(self, earlier: Game) -> Bool {
+  @opponent == earlier.opponent and @duel.carries_on_from(earlier.duel)
+}
+
 pub fn Game.name_of(self, player: Player) -> Str {
   match player {
     :one => if @opponent is :friend { "Player 1" } else { "You" }
@@ -111,6 +115,7 @@ pub fn Game.turn_department(edit self, steps: Int) {
 pub fn Game.play_cursor(edit self) {
   spec before = (old @duel).round.catalog
   spec move = old @cursor
+  claim @carries_on_from(old self)
   claim if not allows(before, move) { identical(self, old self) }
 
   // The move leaves just what its preview kept, and the other departments as they were.
@@ -165,6 +170,7 @@ pub fn Game.go_to_losing_turn(edit self) {
 // The opener can always force a win, so that's never the computer. Between friends it's the loser.
 pub fn Game.start_next_round(edit self) {
   spec may_start = (old @review) is not none and (old @duel).champion() is none
+  claim @carries_on_from(old self)
   claim if not may_start { identical(self, old self) }
   claim every player: Player { @duel.score(player) == (old @duel).score(player) }
   claim if may_start {

@@ -91,6 +91,8 @@ fn result_line(game: Game, review: Review) {
 }
 
 pub fn review_keys(edit game: Game) {
+  claim game.carries_on_from(old game)
+
   if is_pressed_toward(:up) { game.browse_review(-1) }
   if is_pressed_toward(:down) { game.browse_review(1) }
   if is_pressed_toward(:left) { game.turn_alternative(-1) }

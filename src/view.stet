@@ -26,6 +26,12 @@ const rules: List<Text> = [
 // This runs again after every key or timer, so change the state only inside a handler, such as
 // `if ui.is_pressed(…)`.
 pub fn show(edit app: App) {
+  // No key but y loses an unfinished match, or any part of it.
+  claim if (old app).game is some(earlier) and earlier.duel.champion() is none {
+    (app.game is some(game) and game.carries_on_from(earlier))
+      or ui.is_pressed(:char('y')) returned true
+  }
+
   ui.with_size((columns, rows) => {
     if columns < min_columns or rows < min_rows {
       ui.text("Make the window at least {min_columns} by {min_rows}, or press q to quit.")
@@ -94,6 +100,8 @@ fn match_screen(game: Game) {
 }
 
 fn match_keys(edit game: Game) {
+  claim game.carries_on_from(old game)
+
   if game.review is not none {
     review_keys(edit game)
   } else if game.is_computers_turn() {
@@ -138,7 +146,11 @@ fn turn_line(game: Game) {
 }
 
 fn turn_keys(edit game: Game) {
+  claim game.carries_on_from(old game)
+
   for direction in Direction.all {
+    invariant identical(game.duel, (old game).duel) and game.opponent == (old game).opponent
+
     if is_pressed_toward(direction) { game.move_cursor(direction) }
   }
 
