@@ -1,7 +1,7 @@
 # Notes
 
 ## Open questions about the spec
-- **Should one key be able to end a match?** Here nothing is saved, and Esc and q abandon a match without asking. On a slow link, an arrow key whose bytes arrive over 50 ms apart is read as Esc, and abandons it too. The alternative is to ask first, or to let the menu resume the match.
+None.
 
 ## Rules that must always hold
 1. A filter can be played exactly when it removes at least one good and keeps at least one.
@@ -10,6 +10,8 @@
 4. The hardest opponent never gives away a won position.
 5. The move that I'm told lost the game really did: I could force a win before it, and never after it.
 6. Whoever opens a round can win it, even against perfect play.
+7. No key but Ctrl-C loses an unfinished match, unless I've been asked and have answered y. A match is unfinished from its start until someone has three points.
+8. Visiting the menu, or saying no to a question, changes nothing in the match: not its position, nor the computer's choices, nor its later catalogs.
 
 ## Other rules
 - A filter is "only red" or "hide red", for any one color, material, size or use.
@@ -22,5 +24,7 @@
 - An illegal filter can be previewed, and the preview says why it can't be played.
 - Every computer opponent ends the round when it can. Otherwise the Window Shopper plays at random, and the Bargain Hunter avoids losing on the next move, and plays perfectly once the shop has 10 goods or fewer.
 - In a lost position, the Head Buyer avoids losing on the next move if it can, and either way then leaves the smallest share of winning replies. Each legal filter counts as one reply.
-- The computer's move is previewed for two seconds before it's played. Enter skips the wait.
+- The computer's move is previewed for two seconds before it's played. Enter skips the wait. It doesn't move while the menu or a question shows, and afterward previews the same move for a full two seconds.
+- Once there's a match, finished or not, the menu opens on Resume, which is above the opponents and gives the round, the names and the score.
+- A question takes the place of the key hints, so it hides no good. y goes ahead, n or Esc takes it away, and the game's other keys do nothing.
 - In a window that's too small, the match waits and only q works.

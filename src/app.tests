@@ -1,12 +1,25 @@
 // Leaving a match and coming back to it, by the keys.
 import ./samples { hide, only }
-import ./seat { Seat, down, escape }
+import ./screens { expect_preview }
+import ./seat { Seat, down, escape, right, up }
+
+const start_question = "Abandon the match and start another? y/n"
 
 // Player 1 has just won the first round, in three moves.
 fn after_first_round() -> Seat {
   var seat = Seat.against(:friend, seed: 21)
   for move in [hide(0, :color(:red)), only(0, :color(:blue)), only(0, :material(:wood))] {
     _ = seat.play(move)
+  }
+
+  seat
+}
+
+fn after_last_round() -> Seat {
+  var seat = after_first_round()
+  while seat.game().duel.champion() is none {
+    _ = seat.press("n")
+    _ = seat.finish_round()
   }
 
   seat
@@ -23,4 +36,98 @@ test "a match can be resumed after an arrow key that arrives as Esc and two lett
   menu = seat.press("[B")
   expect seat.press("\r") == screen
   expect menu.contains("▸ Resume          Round 2 · Player 1 1 : 0 Player 2")
+}
+
+test "a review is resumed at the move and the alternative that were being browsed" {
+  var seat = after_first_round()
+  screen = seat.press("{up}{up}{right}")
+  expect screen.contains("Move 1 of 3") and screen.contains("Instead, ")
+  expect seat.press(escape).contains("Enter resume")
+  expect seat.press(down).contains("Enter start")
+  expect seat.press("{up}\r") == screen
+}
+
+test "Resume is above the opponents, and only there once a match has started" {
+  var seat = Seat.new()
+  expect not seat.press("").contains("Resume")
+
+  menu = seat.press("\r{escape}")
+  expect menu.contains("that's you.") and not menu.contains("…")
+  for title in ["Window Shopper", "Bargain Hunter", "Head Buyer", "A friend", "Resume"] {
+    expect seat.press(down).contains("▸ {title}")
+  }
+}
+
+test "the computer waits while the players are away, and then previews its move in full" {
+  (leave, come_back) = (escape, "\r")
+  var seat = Seat.against(:computer(:hard), seed: 21)
+  preview = seat.play(only(0, :color(:red)))
+  expect preview.contains("picks only clay") and preview.contains("You 0 : 0 Head Buyer")
+
+  seat.session.advance(each(0s, 1999ms))
+  away = seat.press(leave)
+  seat.session.advance(5s)
+  expect seat.press("") == away and seat.press(come_back) == preview
+
+  seat.session.advance(1999ms)
+  expect seat.press("") == preview
+
+  seat.session.advance(1ms)
+  expect seat.press("").contains("You 0 : 1 Head Buyer")
+  expect seat.game().duel.round.turns[1].move == only(0, :material(:clay))
+}
+
+test "starting another match asks first, and goes ahead only at y" {
+  var seat = after_first_round()
+  _ = seat.press(escape)
+  menu = seat.press("jjj")
+  expect menu.contains("Resume          Round 1 · Player 1 1 : 0 Player 2")
+
+  asked = seat.press("\r")
+  expect asked.contains(start_question)
+  for key in ["\r", up, "j", " ", "Y"] { expect seat.press(key) == asked }
+  expect seat.press(each("n", escape)) == menu
+
+  screen = seat.press("\ry")
+  round = seat.game().duel.round
+  expect screen.contains("Round 1") and screen.contains("You 0 : 0 Head Buyer")
+  expect round.catalog[0].size == 24 and round.turns.is_empty() and not screen.contains("Abandon")
+  expect_preview(screen, round.catalog, seat.game().cursor)
+}
+
+test "a finished match can be resumed, and is replaced without a question" {
+  var seat = after_last_round()
+  review = seat.press("")
+  expect review.contains("won the match!")
+  expect seat.press(escape).contains("▸ Resume") and seat.press("\r") == review
+
+  _ = seat.press(escape)
+  expect seat.press("j\r").contains("You 0 : 0 Window Shopper")
+}
+
+// Ways to leave a match and come back to it.
+const detours: List<List<Text>> = [
+  [escape, "\r"],
+  [escape, "[B", "jjjjj", " \tbny", "\r"],
+  [escape, "j\r", "\r", "n", "k\r"],
+  [escape, "k\r", escape, "j\r"],
+]
+
+test "a match goes just the same however often it's interrupted" (
+  seed: u64,
+  choices: [(u8, u8); 30],
+) {
+  opponent = opponents[Int(seed % 4)]
+  var steady = Seat.against(opponent, seed), interrupted = Seat.against(opponent, seed)
+  keys = [up, right, " ", "\t", "\r", "j\r", "l\r", "\tj\r", "b", "n", "y"]
+  for (choice, detour) in choices {
+    for key in detours[detour % detours.size] {
+      interrupted.session.advance(1500ms)
+      _ = interrupted.press(key)
+    }
+
+    key = keys[choice % keys.size]
+    expect interrupted.press(key) == steady.press(key)
+    expect not interrupted.session.has_quit()
+  }
 }

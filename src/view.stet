@@ -1,6 +1,6 @@
 // What the screen shows, and what each key does.
 import extra/term_ui as ui
-import ./app { App, opponents }
+import ./app { App, Question }
 import ./board {
   department_tabs, filter_panel, muted, player_style, preview_panel, selected, strong,
 }
@@ -26,26 +26,61 @@ const rules: List<Text> = [
 // This runs again after every key or timer, so change the state only inside a handler, such as
 // `if ui.is_pressed(…)`.
 pub fn show(edit app: App) {
-  // No key but y loses an unfinished match, or any part of it.
+  // No key loses an unfinished match, or any part of it, except y in answer to the question.
   claim if (old app).game is some(earlier) and earlier.duel.champion() is none {
-    (app.game is some(game) and game.carries_on_from(earlier))
-      or ui.is_pressed(:char('y')) returned true
+    (app.game is some(game) and game.carries_on_from(earlier)) or agreed_to_start(old app)
+  }
+
+  // Nothing in it changes as the menu or a question comes up, stays or goes.
+  claim if (old app).game is some(earlier)
+      and earlier.duel.champion() is none
+      and ((old app).is_paused() or app.is_paused()) {
+    identical(app.game, (old app).game) or agreed_to_start(old app)
   }
 
   ui.with_size((columns, rows) => {
-    if columns < min_columns or rows < min_rows {
+    fits = columns >= min_columns and rows >= min_rows
+    if fits { current_screen(app) }
+
+    // Whichever of these has the keys also draws the last row. The computer's timer is in
+    // `match_keys`, so it's dropped while that isn't called, and starts afresh afterward.
+    if app.question is some(question) {
+      question_keys(edit app, question)
+    } else if not fits {
       ui.text("Make the window at least {min_columns} by {min_rows}, or press q to quit.")
-    } else if edit app.game is some(game) {
-      match_screen(game)
-      match_keys(edit game)
-      if ui.is_pressed(:escape) { app.game = none }
-    } else {
-      menu_screen(app)
+    } else if app.is_in_menu {
       menu_keys(edit app)
+    } else if ui.is_pressed(:escape) {
+      app.open_menu()
+    } else if edit app.game is some(game) {
+      match_keys(edit game)
     }
   })
 
   if ui.is_pressed(:char('q')) { ui.quit() }
+}
+
+spec fn agreed_to_start(app: App) -> Bool {
+  app.question is some(:start_another(_)) and ui.is_pressed(:char('y')) returned true
+}
+
+fn current_screen(app: App) {
+  if not app.is_in_menu and app.game is some(game) { match_screen(game) } else { menu_screen(app) }
+}
+
+table wording(question: Question) -> Str {
+  :start_another(_) => "Abandon the match and start another? y/n"
+}
+
+fn question_keys(edit app: App, question: Question) {
+  ui.text(" {wording(question)} ", style: selected)
+  if ui.is_pressed(:char('y')) {
+    match question {
+      :start_another(opponent) => app.start_game(opponent)
+    }
+  } else if ui.is_pressed(:char('n')) or ui.is_pressed(:escape) {
+    app.dismiss_question()
+  }
 }
 
 table description(opponent: Opponent) -> Str {
@@ -55,20 +90,30 @@ table description(opponent: Opponent) -> Str {
   :friend            => "two players at one keyboard"
 }
 
+fn standing(game: Game) -> Text {
+  score = "{game.duel.score(:one)} : {game.duel.score(:two)}"
+  "Round {game.duel.round_number()} · {game.name_of(:one)} {score} {game.name_of(:two)}"
+}
+
 fn menu_screen(app: App) {
   ui.panel(shop_name, height: :fill, gap: 1, padding: (3, 1), () => {
     ui.label("L A S T   F I L T E R   W I N S", style: player_style(:one))
     for paragraph in rules { ui.text(paragraph) }
     ui.column(
-      () => for row, opponent in opponents {
-        title = if opponent is :friend { "A friend" } else { opponent.title() }
+      () => for row, item in app.menu() {
+        (title, detail): (Str, Text) = match item {
+          :resume => ("Resume", standing(app.game else panic("only a match can be resumed")))
+          :start(:friend) => ("A friend", description(:friend))
+          :start(opponent) => (opponent.title(), description(opponent))
+        }
+
         is_chosen = row == app.menu_row
         ui.row(gap: 1, () => {
           ui.label(
             "{if is_chosen { "▸" } else { " " }} {title.pad_end(15)}",
             style: if is_chosen { selected } else { strong },
           )
-          ui.label(description(opponent), style: muted)
+          ui.label(detail, style: muted)
         })
       }
     )
@@ -78,8 +123,10 @@ fn menu_screen(app: App) {
 fn menu_keys(edit app: App) {
   if is_pressed_toward(:up) { app.move_in_menu(-1) }
   if is_pressed_toward(:down) { app.move_in_menu(1) }
-  if ui.is_pressed(:enter) { app.start_game() }
-  key_hints([("↑↓", "opponent"), ("Enter", "start"), ("q", "quit")])
+  if ui.is_pressed(:enter) { app.choose_in_menu() }
+
+  action = if app.menu()[app.menu_row] is :resume { "resume" } else { "start" }
+  key_hints([("↑↓", "opponent"), ("Enter", action), ("q", "quit")])
 }
 
 fn match_screen(game: Game) {

@@ -1,3 +1,4 @@
+import ./app { opponents }
 import ./catalog { Move, after_move, legal_moves }
 import ./computer { Level }
 import ./goods { Filter, Mode, all_tags }
@@ -144,7 +145,7 @@ test "the menu has the rules and every opponent, and Esc goes back to it" {
   }
 
   expect seat.press("jj\r").contains("You 0 : 0 Head Buyer")
-  expect seat.press("\x1b").contains("▸ Head Buyer")
+  expect seat.press("\x1b").contains("▸ Resume")
 }
 
 test "the computer previews its move for two seconds, whatever is pressed, and then plays it" {
