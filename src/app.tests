@@ -4,6 +4,7 @@ import ./screens { expect_preview }
 import ./seat { Seat, down, escape, right, up }
 
 const start_question = "Abandon the match and start another? y/n"
+const quit_question = "Abandon the match and quit? y/n"
 
 // Player 1 has just won the first round, in three moves.
 fn after_first_round() -> Seat {
@@ -93,6 +94,21 @@ test "starting another match asks first, and goes ahead only at y" {
   expect screen.contains("Round 1") and screen.contains("You 0 : 0 Head Buyer")
   expect round.catalog[0].size == 24 and round.turns.is_empty() and not screen.contains("Abandon")
   expect_preview(screen, round.catalog, seat.game().cursor)
+}
+
+test "q asks first, and quits only at y" {
+  var seat = after_first_round()
+  review = seat.press("")
+  asked = seat.press("q")
+  expect not seat.session.has_quit() and asked.contains(quit_question)
+
+  for key in ["\r", up, "q"] { expect seat.press(key) == asked }
+  expect seat.press("n") == review and review.contains("Move 3 of 3")
+  expect seat.press("q") == asked and seat.press(escape) == review
+  expect not seat.session.has_quit()
+
+  _ = seat.press("qy")
+  expect seat.session.has_quit()
 }
 
 test "a finished match can be resumed, and is replaced without a question" {
