@@ -31,6 +31,12 @@ pub fn show(edit app: App) {
     (app.game is some(game) and game.carries_on_from(earlier)) or agreed_to_start(old app)
   }
 
+  // Nor does any other end the program while there is one.
+  claim if app.has_unfinished_match() {
+    ui.quit never called
+      or ((old app).question is not none and ui.is_pressed(:char('y')) returned true)
+  }
+
   // Nothing in it changes as the menu or a question comes up, stays or goes.
   claim if (old app).game is some(earlier)
       and earlier.duel.champion() is none
