@@ -18,7 +18,7 @@ The first round has one department. Later rounds have up to four, and each turn 
 | b | | go back to the losing move |
 | n | | start the next round |
 
-Esc goes to the menu, where Resume brings the match back as it was. Starting another asks first if the match is unfinished. q quits.
+Esc goes to the menu, where Resume brings the match back as it was. q quits. While a match is unfinished, quitting or starting another asks first, but Ctrl-C always ends the program at once.
 
 In a preview, ● marks a good that stays and × one that goes, and `tin 10→4` says that 4 of the 10 tin goods would be left.
 

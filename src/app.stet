@@ -13,7 +13,7 @@ pub const opponents: List<Opponent> = [
 pub type MenuItem = resume | start(Opponent)
 
 // Something that would abandon the match, and so waits for a yes.
-pub type Question = start_another(Opponent)
+pub type Question = start_another(Opponent) | quit
 
 pub type App {
   // This is none until the first match starts.
@@ -27,6 +27,8 @@ pub type App {
 pub fn App.new(seed: u64) -> App { App { rng: random.new(seed) } }
 
 pub fn App.has_unfinished_match(self) -> Bool {
+  claim result == (@game is some(game) and game.duel.score(:one) < 3 and game.duel.score(:two) < 3)
+
   @game is some(game) and game.duel.champion() is none
 }
 
@@ -61,5 +63,7 @@ pub fn App.start_game(edit self, opponent: Opponent) {
   @is_in_menu = false
   @question = none
 }
+
+pub fn App.ask_about_quitting(edit self) { @question = :quit }
 
 pub fn App.dismiss_question(edit self) { @question = none }

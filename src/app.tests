@@ -60,7 +60,7 @@ test "Resume is above the opponents, and only there once a match has started" {
 }
 
 test "the computer waits while the players are away, and then previews its move in full" {
-  (leave, come_back) = (escape, "\r")
+  (leave, come_back) = each((escape, "\r"), ("q", "n"), ("q", escape))
   var seat = Seat.against(:computer(:hard), seed: 21)
   preview = seat.play(only(0, :color(:red)))
   expect preview.contains("picks only clay") and preview.contains("You 0 : 0 Head Buyer")
@@ -86,7 +86,7 @@ test "starting another match asks first, and goes ahead only at y" {
 
   asked = seat.press("\r")
   expect asked.contains(start_question)
-  for key in ["\r", up, "j", " ", "Y"] { expect seat.press(key) == asked }
+  for key in ["\r", up, "j", " ", "Y", "q"] { expect seat.press(key) == asked }
   expect seat.press(each("n", escape)) == menu
 
   screen = seat.press("\ry")
@@ -121,12 +121,61 @@ test "a finished match can be resumed, and is replaced without a question" {
   expect seat.press("j\r").contains("You 0 : 0 Window Shopper")
 }
 
+test "q asks on the menu too" {
+  var seat = after_first_round()
+  menu = seat.press(escape)
+  expect seat.press("q").contains(quit_question) and seat.press("n") == menu
+  expect not seat.session.has_quit()
+
+  _ = seat.press("qy")
+  expect seat.session.has_quit()
+}
+
+test "q doesn't ask when there's no match, or a finished one" {
+  var seat = each(Seat.new(), after_last_round())
+  _ = seat.press(each("", escape))
+  _ = seat.press("q")
+  expect seat.session.has_quit()
+}
+
+test "a question hides nothing but the key hints" {
+  var seat = Seat.against(:friend, seed: 21)
+  screen = seat.press("")
+  asked = seat.press("q")
+  expect asked.lines()[..23] == screen.lines()[..23] and asked.lines()[23].trim() == quit_question
+  expect_preview(asked, seat.game().duel.round.catalog, seat.game().cursor)
+}
+
+test "a question shows in a window that's too small, and can be answered there" {
+  var seat = Seat.against(:friend, seed: 21)
+  screen = seat.press("")
+  seat.session.resize(each((60, 20), (12, 4), (40, 1)))
+  expect seat.press("q").words().list().join(" ") == quit_question
+  expect seat.press("n").contains("Make the")
+  seat.session.resize((80, 24))
+  expect seat.press("") == screen
+
+  _ = seat.press(escape)
+  _ = seat.press("j\r")
+  seat.session.resize((60, 20))
+  expect seat.press("").contains(start_question)
+  _ = seat.press("y")
+  expect seat.game().opponent == :computer(:easy) and not seat.session.has_quit()
+
+  seat.session.resize((0, 0))
+  _ = seat.press("qy")
+  expect seat.session.has_quit()
+}
+
 // Ways to leave a match and come back to it.
 const detours: List<List<Text>> = [
   [escape, "\r"],
   [escape, "[B", "jjjjj", " \tbny", "\r"],
   [escape, "j\r", "\r", "n", "k\r"],
   [escape, "k\r", escape, "j\r"],
+  ["q", "\rjl \tbq", "n"],
+  ["q", escape],
+  [escape, "q", "j\r", "n", "\r"],
 ]
 
 test "a match goes just the same however often it's interrupted" (

@@ -10,11 +10,11 @@ with Env = FakeEnv.new(),
   Stdout, Console = FakeStdout.new(),
   Terminal = FakeTerminal.new()
 
-test "q quits, and the terminal is put back" {
-  // If the q were lost, the program would rightly keep running.
+test "q and y quit a match, and the terminal is put back" {
+  // If a key were lost, the program would rightly keep running.
   run_as_written()
   Stdin.after(1s, "\r ")
-  Stdin.after(2s, "q")
+  Stdin.after(2s, "qy")
   expect main() == 0 and Terminal.mode is :normal
   expect Stdout.out.contains("hide red")
 }
@@ -23,6 +23,15 @@ test "Ctrl-C isn't a success" {
   run_as_written()
   Stdin.after(1s, "\x03")
   expect main() == 130
+}
+
+test "Ctrl-C ends the program at once in a match, and during either question" {
+  run_as_written()
+  Stdin.after(1s, "\r\x1b")
+  (keys, shown) = each(("\r", "Your move"), ("\rq", "and quit?"), ("j\r", "and start another?"))
+  Stdin.after(2s, keys)
+  Stdin.after(3s, "\x03")
+  expect main() == 130 and Terminal.mode is :normal and Stdout.out.contains(shown)
 }
 
 test "the terminal is put back after SIGTERM" {
@@ -42,7 +51,7 @@ fn first_deal(take arguments: List<Text>) -> List<u8> {
   Env.arguments = arguments
   Stdout.out.clear()
   Stdin.after(1s, "\r")
-  Stdin.after(2s, "q")
+  Stdin.after(2s, "qy")
   expect main() == 0
   Stdout.out
 }

@@ -31,16 +31,11 @@ pub fn show(edit app: App) {
     (app.game is some(game) and game.carries_on_from(earlier)) or agreed_to_start(old app)
   }
 
-  // Nor does any other end the program while there is one.
-  claim if app.has_unfinished_match() {
-    ui.quit never called
-      or ((old app).question is not none and ui.is_pressed(:char('y')) returned true)
-  }
+  // Nor does any end the program while there is one.
+  claim if app.has_unfinished_match() { ui.quit never called or agreed_to_quit(old app) }
 
   // Nothing in it changes as the menu or a question comes up, stays or goes.
-  claim if (old app).game is some(earlier)
-      and earlier.duel.champion() is none
-      and ((old app).is_paused() or app.is_paused()) {
+  claim if (old app).has_unfinished_match() and ((old app).is_paused() or app.is_paused()) {
     identical(app.game, (old app).game) or agreed_to_start(old app)
   }
 
@@ -52,6 +47,8 @@ pub fn show(edit app: App) {
     // `match_keys`, so it's dropped while that isn't called, and starts afresh afterward.
     if app.question is some(question) {
       question_keys(edit app, question)
+    } else if ui.is_pressed(:char('q')) {
+      if app.has_unfinished_match() { app.ask_about_quitting() } else { ui.quit() }
     } else if not fits {
       ui.text("Make the window at least {min_columns} by {min_rows}, or press q to quit.")
     } else if app.is_in_menu {
@@ -62,12 +59,14 @@ pub fn show(edit app: App) {
       match_keys(edit game)
     }
   })
-
-  if ui.is_pressed(:char('q')) { ui.quit() }
 }
 
 spec fn agreed_to_start(app: App) -> Bool {
   app.question is some(:start_another(_)) and ui.is_pressed(:char('y')) returned true
+}
+
+spec fn agreed_to_quit(app: App) -> Bool {
+  app.question is some(:quit) and ui.is_pressed(:char('y')) returned true
 }
 
 fn current_screen(app: App) {
@@ -76,6 +75,7 @@ fn current_screen(app: App) {
 
 table wording(question: Question) -> Str {
   :start_another(_) => "Abandon the match and start another? y/n"
+  :quit             => "Abandon the match and quit? y/n"
 }
 
 fn question_keys(edit app: App, question: Question) {
@@ -83,6 +83,7 @@ fn question_keys(edit app: App, question: Question) {
   if ui.is_pressed(:char('y')) {
     match question {
       :start_another(opponent) => app.start_game(opponent)
+      :quit => ui.quit()
     }
   } else if ui.is_pressed(:char('n')) or ui.is_pressed(:escape) {
     app.dismiss_question()

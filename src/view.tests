@@ -109,7 +109,7 @@ test "a window that's too small says so, and no move is played unseen" {
   seat.session.resize(each((79, 24), (80, 23)))
   expect seat.press("\r").contains("Make the window at least 80 by 24")
   expect seat.game().duel.round.turns.is_empty()
-  _ = seat.press("q")
+  _ = seat.press("qy")
   expect seat.session.has_quit()
 }
 

@@ -35,6 +35,8 @@ fn main() {
   terminal.add("\r".bytes)
   wait_for(terminal, edit screen, "Player 2 to move")
   terminal.add("q".bytes)
+  wait_for(terminal, edit screen, "Abandon the match and quit? y/n")
+  terminal.add("y".bytes)
 
   // Read to the end, since it can't end while the terminal's buffer is full.
   while tasks.limit_waits(10s, () => terminal.next()) is not none {}
