@@ -62,3 +62,18 @@ test "a seed repeats a deal, and without one the deals differ" {
   expect first_deal(["--seed", "21"]) != first_deal(["--seed", "22"])
   expect first_deal([]) != first_deal([])
 }
+
+test "the terminal is never asked to report the mouse" {
+  run_as_written()
+  Stdin.after(1s, "\r\x1b")
+  Stdin.after(2s, "j\ryqy")
+  expect main() == 0
+
+  // A mode is turned on by "Esc [ ?", its number and h. Several can be joined by semicolons.
+  mouse_modes = [9, 1000, 1001, 1002, 1003, 1005, 1006, 1015, 1016]
+  for request in Stdout.out.utf8_lossy().split_text("\x1b[?") {
+    for mode in request.cut('h').0.split(';') {
+      expect not (mode.to_int() is some(number) and mouse_modes.has(number))
+    }
+  }
+}
