@@ -26,6 +26,7 @@ None.
 - In a lost position, the Head Buyer avoids losing on the next move if it can, and either way then leaves the smallest share of winning replies. Each legal filter counts as one reply.
 - The computer's move is previewed for two seconds before it's played. Enter skips the wait. It doesn't move while the menu or a question shows, and afterward previews the same move for a full two seconds.
 - Once there's a match, finished or not, the menu opens on Resume, which is above the opponents and gives the round, the names and the score.
-- Nothing is saved between runs.
 - A question takes the place of the key hints, so it hides no good. y goes ahead, n or Esc takes it away, and the game's other keys do nothing.
 - In a window that's too small, the match waits and only q works. A question shows there too, and can be answered.
+- Nothing is saved between runs.
+- The mouse is left to the terminal, so text can be selected as usual.
