@@ -30,6 +30,10 @@ In a preview, ● marks a good that stays and × one that goes, and `tin 10→4`
 - A match starts at 0 : 0, only the move that ends a round earns a point, no point is ever lost, and three points win. The next round can start only when this one is over and the match isn't.
 - The opponent stays the same for the whole match. Against the computer the person opens each round, and between friends a round's loser opens the next.
 
+**Keeping a match**
+- Until someone has three points, no key that the game handles drops the match, takes back any of it or quits, except y while the question about that is open. Ctrl-C isn't one of those keys.
+- Nothing in an unfinished match changes as the menu or a question comes up, stays or goes, unless the answer is y. That covers the preview, the review, the computer's choices and the catalogs to come.
+
 **The opponents**
 - The solver is exact for any catalog: it calls a position won just when the player to move can force a win. It solves each department alone, and src/proofs/nim.stet proves the theorem that allows that.
 - Solving a catalog, choosing the computer's move and reviewing a round always finish.
@@ -54,6 +58,8 @@ The solver checks each deal, and the shop deals again until the player who opens
 ## What's only tested
 - What the screen really shows. The tests play whole matches by the keys at 80 by 24, and read the goods, the tag counts and the review's remarks and alternatives on each turn. They try every filter on the largest shelf, and expect all 24 goods to be listed. They check the ink of each color's name, but not the players' or the remarks' colors.
 - What each key does, the computer's two-second pause, a window that's too small, and `--seed`.
+- That Resume and the questions show and work, that a finished match is kept too, and that the computer's pause starts again after them.
+- That Ctrl-C ends the program during a question, and that the mouse is left to the terminal.
 - The rounds' sizes, that a department's goods all differ, and that each tag starts on at least two of them.
 - That the easier opponents do make mistakes, and that each opponent varies its play among the moves that its rules allow.
 - That dealing finishes, and that the game is quick. The slowest key that was measured took about 0.15 s.
