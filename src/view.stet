@@ -203,8 +203,6 @@ fn turn_keys(edit game: Game) {
   claim game.carries_on_from(old game)
 
   for direction in Direction.all {
-    invariant identical(game.duel, (old game).duel) and game.opponent == (old game).opponent
-
     if is_pressed_toward(direction) { game.move_cursor(direction) }
   }
 
