@@ -11,7 +11,9 @@ None.
 5. The move that I'm told lost the game really did: I could force a win before it, and never after it.
 6. Whoever opens a round can win it, even against perfect play.
 7. No key but Ctrl-C loses an unfinished match, unless I've been asked and have answered y. A match is unfinished from its start until someone has three points.
-8. Visiting the menu, or saying no to a question, changes nothing in the match: not its position, nor the computer's choices, nor its later catalogs.
+8. Visiting the menu, or saying no to a question, changes nothing in the match: not its position, nor the computer's choices, nor its later catalogs. Nor does it change a practice, its hint or its moves to take back.
+9. Nothing that I do in a practice changes the match: not its score, its review, its later catalogs or the computer's later choices.
+10. The help never lies. A hinted move wins against any play, I'm told that none wins only when none does, and the player named on the top line really can force a win.
 
 ## Other rules
 - A filter is "only red" or "hide red", for any one color, material, size or use.
@@ -25,7 +27,15 @@ None.
 - Every computer opponent ends the round when it can. Otherwise the Window Shopper plays at random, and the Bargain Hunter avoids losing on the next move, and plays perfectly once the shop has 10 goods or fewer.
 - In a lost position, the Head Buyer avoids losing on the next move if it can, and either way then leaves the smallest share of winning replies. Each legal filter counts as one reply.
 - The computer's move is previewed for two seconds before it's played. Enter skips the wait. It doesn't move while the menu or a question shows, and afterward previews the same move for a full two seconds.
-- Once there's a match, finished or not, the menu opens on Resume, which is above the opponents and gives the round, the names and the score.
+- A practice starts from the position just before the move being browsed, with the same players and the same one to move. A person finds the cursor on the move that the review was previewing, and the computer picks afresh.
+- A practice has a round's rules, keys, computer and pause. Its top line says who can force a win after the moves played, whatever is being previewed. A real round has no such help.
+- Hints go round all the winning moves, starting after the cursor if that's on one. With none, the cursor stays. A hint's message takes the place of the last move played, until the cursor or the position changes. There's no hint on the computer's turn.
+- u takes back the last move that a person made in the practice, with the computer's reply, played or only picked, and puts the cursor on that move. The computer then picks afresh. A move with which the computer opened the practice stays.
+- A finished practice names its winner and keeps its last move's preview, and its top line names nobody. It has no point and no review, and only u, p, Esc and q work.
+- p drops a practice without asking, and brings back the review as it was. A new match drops it too. Whether a question is asked depends on the match alone.
+- A practice doesn't change what `--seed` deals in later matches either.
+- The review and the practice list all of their keys on one row, even at 80 by 24.
+- Once there's a match, finished or not, the menu opens on Resume, which is above the opponents and gives the match's round, names and score, even during a practice.
 - A question takes the place of the key hints, so it hides no good. y goes ahead, n or Esc takes it away, and the game's other keys do nothing.
 - In a window that's too small, the match waits and only q works. A question shows there too, and can be answered.
 - Nothing is saved between runs.
