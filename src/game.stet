@@ -2,12 +2,12 @@
 import random { Rng }
 import ./catalog { Move, allows }
 import ./computer { Level, choose_move, holds_out, suits }
+import ./cursor { Steering, steered }
 import ./duel { Duel }
 import ./goods { Filter }
 import ./review { Review }
 import ./round { Player }
 import ./solver { can_force_win, is_winning }
-import ./tag_grid { Direction, neighbor }
 
 const first_cursor = Move { department: 0, filter: Filter { mode: :only, tag: :color(:red) } }
 
@@ -19,6 +19,17 @@ pub table Opponent.title(self) -> Str {
   :computer(:medium) => "Bargain Hunter"
   :computer(:hard)   => "Head Buyer"
   :friend            => "Player 2"
+}
+
+pub fn Opponent.name_of(self, player: Player) -> Str {
+  match player {
+    :one => if self is :friend { "Player 1" } else { "You" }
+    :two => @title()
+  }
+}
+
+pub fn Opponent.is_computer(self, player: Player) -> Bool {
+  self is :computer(_) and player is :two
 }
 
 pub type Game {
@@ -79,36 +90,15 @@ pub spec fn Game.carries_on_from(self, earlier: Game) -> Bool {
   @opponent == earlier.opponent and @duel.carries_on_from(earlier.duel)
 }
 
-pub fn Game.name_of(self, player: Player) -> Str {
-  match player {
-    :one => if @opponent is :friend { "Player 1" } else { "You" }
-    :two => @opponent.title()
-  }
-}
+pub fn Game.name_of(self, player: Player) -> Str { @opponent.name_of(player) }
 
-pub fn Game.is_computers_turn(self) -> Bool {
-  @opponent is :computer(_) and @duel.round.to_move is :two
-}
+pub fn Game.is_computers_turn(self) -> Bool { @opponent.is_computer(@duel.round.to_move) }
 
-pub fn Game.move_cursor(edit self, direction: Direction) {
+pub fn Game.steer(edit self, steering: Steering) {
   claim identical(@duel, old @duel)
 
   if @is_computers_turn() { return }
-  @cursor.filter.tag = neighbor(@cursor.filter.tag, direction)
-}
-
-pub fn Game.switch_mode(edit self) {
-  claim identical(@duel, old @duel)
-
-  if @is_computers_turn() { return }
-  @cursor.filter.mode = if @cursor.filter.mode is :only { :hide } else { :only }
-}
-
-pub fn Game.turn_department(edit self, steps: Int) {
-  claim identical(@duel, old @duel)
-
-  if @is_computers_turn() { return }
-  @cursor.department = (@cursor.department + steps).floor_mod(@duel.round.catalog.size)
+  @cursor = steered(@cursor, steering, @duel.round.catalog)
 }
 
 // Plays the move that's being previewed. If it's illegal, the preview already says why.

@@ -7,15 +7,12 @@ import ./board {
 import ./controls { is_pressed_toward, key_hints, match_hints }
 import ./game { Game, Opponent }
 import ./review_view { review_keys, review_screen }
-import ./shop { filter_name, move_name, shop_name }
-import ./tag_grid { Direction }
+import ./shop { shop_name }
+import ./turn_view { is_pause_over, pressed_steering, turn_line }
 
 // The largest shelf has to fit, or a preview would leave goods out.
 const min_columns = 80
 const min_rows = 24
-
-// How long the computer's move is previewed before it's played.
-const computer_pause = 2s
 
 const rules: List<Text> = [
   "Take turns filtering the shop's catalog, as in \"only red\" or \"hide tin\". A filter must remove at least one good and keep at least one. Whoever has no such filter loses the round.",
@@ -150,7 +147,7 @@ fn match_screen(game: Game) {
   department_tabs(game.duel.round.catalog, game.cursor.department)
   filter_panel(game.duel.round.catalog, game.cursor)
   preview_panel(game.duel.round.catalog, game.cursor)
-  turn_line(game)
+  turn_line(game.opponent, game.duel.round, game.cursor)
 }
 
 fn match_keys(edit game: Game) {
@@ -176,39 +173,15 @@ fn score_line(game: Game) {
   })
 }
 
-fn prompt(game: Game) -> Text {
-  name = game.name_of(game.duel.round.to_move)
-  if game.is_computers_turn() { return "{name} picks {filter_name(game.cursor.filter)}…" }
-  if game.opponent is :friend { "{name} to move" } else { "Your move" }
-}
-
 fn computers_turn(edit game: Game) {
-  timer = "computer's move {game.duel.round.turns.size}"
-  if ui.after(timer, computer_pause) or ui.is_pressed(:enter) { game.play_cursor() }
+  if is_pause_over(game.duel.round) { game.play_cursor() }
   match_hints([("Enter", "don't wait")])
-}
-
-fn turn_line(game: Game) {
-  round = game.duel.round
-  ui.row(padding: (1, 0), () => {
-    ui.label(prompt(game), style: player_style(round.to_move))
-    ui.spacer()
-    if round.turns.last() is some(turn) {
-      ui.label("{game.name_of(turn.player)} played {move_name(turn.move)}")
-    }
-  })
 }
 
 fn turn_keys(edit game: Game) {
   claim game.carries_on_from(old game)
 
-  for direction in Direction.all {
-    if is_pressed_toward(direction) { game.move_cursor(direction) }
-  }
-
-  if ui.is_pressed(:char(' ')) { game.switch_mode() }
-  if ui.is_pressed(:tab) { game.turn_department(1) }
-  if ui.is_pressed(:tab, mods: :shift) { game.turn_department(-1) }
+  if pressed_steering() is some(steering) { game.steer(steering) }
   if ui.is_pressed(:enter) { game.play_cursor() }
 
   var hints: List<(Str, Str)> = [("←↑↓→", "preview"), ("Space", "only/hide"), ("Enter", "play")]
