@@ -1,7 +1,7 @@
 import ./catalog { Catalog, legal_moves }
 import ./goods { Color, Good }
 import ./plain_game { mover_wins }
-import ./samples { SmallCatalog, as_catalog, blue_tin, hide, only, red_tin, red_wood, square }
+import ./samples { SmallCatalog, as_catalog, hide, only, red_tin, red_wood, square, three }
 
 fn played(catalog: Catalog, moves: [Move]) -> Round {
   var round = Round.new(catalog, :one)
@@ -10,9 +10,6 @@ fn played(catalog: Catalog, moves: [Move]) -> Round {
 }
 
 fn verdicts(round: Round) -> List<Verdict> { Review.new(round).notes.map(note => note.verdict) }
-
-// Leaving one of these wins, and leaving two loses.
-const three: List<Good> = [red_tin, red_wood, blue_tin]
 
 test "the move that let a win go lost the round" {
   round = played([three], [only(0, :color(:red)), only(0, :material(:tin))])

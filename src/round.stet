@@ -35,6 +35,10 @@ pub spec fn Round.opener(self) -> Player {
   if @turns.first() is some(first) { first.player } else { @to_move }
 }
 
+pub spec fn Round.is_over(self) -> Bool {
+  not any move: Move { allows(@catalog, move) }
+}
+
 pub fn Round.new(take catalog: Catalog, opener: Player) -> Round {
   claim result.catalog == catalog and result.to_move == opener and result.turns.is_empty()
 

@@ -7,6 +7,9 @@ pub const red_wood = Good { ..red_tin, material: :wood }
 pub const blue_tin = Good { ..red_tin, color: :blue }
 pub const blue_wood = Good { ..red_wood, color: :blue }
 
+// Leaving one of these wins, and leaving two loses.
+pub const three: List<Good> = [red_tin, red_wood, blue_tin]
+
 // Every legal filter leaves two of these, and the reply leaves one, so whoever moves first loses.
 pub const square: List<Good> = [red_tin, red_wood, blue_tin, blue_wood]
 

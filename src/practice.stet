@@ -1,0 +1,87 @@
+// Playing on from a move of the review. A practice has its own round and random numbers, and holds
+// no part of the match.
+import random { Rng }
+import ./catalog { Move, allows, narrowed }
+import ./computer { choose_move, holds_out, suits }
+import ./cursor { Steering, steered }
+import ./game { Opponent }
+import ./round { Round, Turn }
+import ./solver { can_force_win, is_winning }
+
+pub type Practice {
+  pub readonly opponent: Opponent,
+  // This has just the moves that were played in the practice.
+  pub readonly round: Round,
+  // The move that's being previewed, as in a match.
+  pub readonly cursor: Move,
+  rng: Rng,
+}
+  claim @cursor.department < @round.catalog.size
+
+  // The computer plays as its level promises, just as it does in a match.
+  claim if @opponent is :computer(level) and @round.to_move is :two and not @round.is_over() {
+    suits(level, @round.catalog, @cursor) and holds_out(level, @round.catalog, @cursor)
+  }
+
+  // So the hardest opponent keeps any win that it has.
+  claim if @opponent is :computer(:hard)
+      and @round.to_move is :two
+      and can_force_win(@round.catalog) {
+        is_winning(@round.catalog, @cursor)
+      }
+
+  claim every method { @opponent == old @opponent }
+
+// Starts just before this turn's move, which is where a person finds the cursor.
+pub fn Practice.new(opponent: Opponent, turn: Turn, seed: u64) -> Practice {
+  require turn.move.department < turn.before.size
+  claim result.opponent == opponent and result.starts_before(turn)
+
+  begin_turn(opponent, Round.new(turn.before, turn.player), turn.move, random.new(seed))
+}
+
+pub spec fn Practice.starts_before(self, turn: Turn) -> Bool {
+  @round.catalog == turn.before
+    and @round.to_move == turn.player
+    and @round.turns.is_empty()
+    and (@cursor == turn.move or @opponent.is_computer(turn.player))
+}
+
+// Every new position comes through here. If the computer is to move, its pick replaces the cursor.
+fn begin_turn(opponent: Opponent, take round: Round, cursor: Move, take rng: Rng) -> Practice {
+  require cursor.department < round.catalog.size
+
+  pick: Move? = if opponent is :computer(level) and round.to_move is :two {
+    choose_move(level, round.catalog, edit rng)
+  } else {
+    none
+  }
+
+  Practice { opponent, round, cursor: pick else cursor, rng }
+}
+
+pub fn Practice.is_persons_turn(self) -> Bool {
+  not @opponent.is_computer(@round.to_move) and @round.winner() is none
+}
+
+pub fn Practice.steer(edit self, steering: Steering) {
+  claim @round == old @round
+  claim if not (old self).is_persons_turn() { identical(self, old self) }
+
+  if not @is_persons_turn() { return }
+  @cursor = steered(@cursor, steering, @round.catalog)
+}
+
+// Plays the move that's being previewed, if it's legal.
+pub fn Practice.play_cursor(edit self) {
+  spec played = Turn { player: old @round.to_move, before: old @round.catalog, move: old @cursor }
+  claim if allows(played.before, played.move) {
+    @round.turns == old @round.turns + [played]
+      and @round.catalog == narrowed(played.before, played.move)
+  } else {
+    identical(self, old self)
+  }
+
+  var round = @round
+  if round.play(@cursor) { self = begin_turn(@opponent, round, @cursor, @rng) }
+}

@@ -1,0 +1,53 @@
+import ./catalog { Catalog, after_move }
+import ./computer { Level }
+import ./plain_game { mover_wins }
+import ./round { Player }
+import ./samples { hide, only, square, three }
+
+const only_red = only(0, :color(:red))
+
+fn started(opponent: Opponent, player: Player, catalog: Catalog, seed: u64 = 1) -> Practice {
+  Practice.new(opponent, Turn { player, before: catalog, move: only_red }, seed)
+}
+
+test "a person starts with the cursor on the given move, and nothing played" {
+  (opponent, player) =
+    each((Opponent.friend, Player.one), (:friend, :two), (:computer(:hard), :one))
+  practice = started(opponent, player, [three, square])
+  expect practice.cursor == only_red and practice.is_persons_turn()
+  expect practice.round == Round.new([three, square], player)
+}
+
+test "the computer picks afresh, and can't be steered" {
+  level = each(Level.all)
+  var picks = Set<Move>()
+  for seed in 0..20 {
+    var practice = started(:computer(level), :two, [three], u64(seed))
+    pick = practice.cursor
+    practice.steer(:switch_mode)
+    expect practice.cursor == pick and after_move([three], pick)[0].size == 1
+    picks.add(pick)
+  }
+
+  expect picks.size > 1
+}
+
+test "the hardest opponent takes a win that it's given" (seed: u64) {
+  var practice = started(:computer(:hard), :one, [square, square], seed)
+  practice.play_cursor()
+  expect practice.round.to_move is :two
+  expect not mover_wins(after_move(practice.round.catalog, practice.cursor))
+}
+
+test "an illegal move isn't played, and the cursor stops once there's no legal one" {
+  var practice = started(:friend, :one, [square])
+  practice.play_cursor()
+  practice.play_cursor()
+  expect practice.round.turns.size == 1 and practice.round.to_move is :two
+
+  practice.steer(:toward(:down))
+  practice.steer(:switch_mode)
+  practice.play_cursor()
+  practice.steer(:switch_mode)
+  expect practice.round.winner() == :two and practice.cursor == hide(0, :material(:wood))
+}
