@@ -1,7 +1,8 @@
-// The whole program's state: the menu, the match that was started from it, and any question about
-// abandoning that match.
+// The whole program's state: the menu, the match that was started from it, any practice from that
+// match's review, and any question about abandoning the match.
 import random { Rng }
 import ./game { Game, Opponent }
+import ./practice { Practice }
 
 pub const opponents: List<Opponent> = [
   :computer(:easy),
@@ -18,13 +19,19 @@ pub type Question = start_another(Opponent) | quit
 pub type App {
   // This is none until the first match starts.
   pub game: Game? = none,
+  // While there is one, it has the screen and the keys in place of the review.
+  pub practice: Practice? = none,
   pub readonly is_in_menu: Bool = true,
   pub readonly menu_row: Size = 0,
   pub readonly question: Question? = none,
   rng: Rng,
+  // Practices have seeds of their own, so that they don't change what later matches are dealt.
+  practice_rng: Rng,
 }
 
-pub fn App.new(seed: u64) -> App { App { rng: random.new(seed) } }
+pub fn App.new(seed: u64) -> App {
+  App { rng: random.new(seed), practice_rng: random.stream(seed, 1) }
+}
 
 pub fn App.has_unfinished_match(self) -> Bool {
   claim result == (@game is some(game) and game.duel.score(:one) < 3 and game.duel.score(:two) < 3)
@@ -60,9 +67,26 @@ pub fn App.choose_in_menu(edit self) {
 
 pub fn App.start_game(edit self, opponent: Opponent) {
   @game = Game.new(opponent, @rng.next())
+  @practice = none
   @is_in_menu = false
   @question = none
 }
+
+// Does nothing unless the round is over.
+pub fn App.start_practice(edit self) {
+  claim if @game is some(game) and game.review is some(review) {
+    @practice is some(practice)
+      and practice.opponent == game.opponent
+      and practice.starts_before(review.previewed_turn(game.duel.round))
+  }
+
+  game = @game else return
+  review = game.review else return
+  turn = review.previewed_turn(game.duel.round)
+  @practice = Practice.new(game.opponent, turn, @practice_rng.next())
+}
+
+pub fn App.leave_practice(edit self) { @practice = none }
 
 pub fn App.ask_about_quitting(edit self) { @question = :quit }
 

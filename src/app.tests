@@ -1,23 +1,13 @@
 // Leaving a match and coming back to it, by the keys.
-import ./samples { hide, only }
+import ./samples { only }
 import ./screens { expect_preview }
 import ./seat { Seat, down, escape, right, up }
 
 const start_question = "Abandon the match and start another? y/n"
 const quit_question = "Abandon the match and quit? y/n"
 
-// Player 1 has just won the first round, in three moves.
-fn after_first_round() -> Seat {
-  var seat = Seat.against(:friend, seed: 21)
-  for move in [hide(0, :color(:red)), only(0, :color(:blue)), only(0, :material(:wood))] {
-    _ = seat.play(move)
-  }
-
-  seat
-}
-
 fn after_last_round() -> Seat {
-  var seat = after_first_round()
+  var seat = Seat.after_first_round()
   while seat.game().duel.champion() is none {
     _ = seat.press("n")
     _ = seat.finish_round()
@@ -27,7 +17,7 @@ fn after_last_round() -> Seat {
 }
 
 test "a match can be resumed after an arrow key that arrives as Esc and two letters" {
-  var seat = after_first_round()
+  var seat = Seat.after_first_round()
   screen = seat.press("n\t {down}")
   expect screen.contains("Garden, hide wood: keeps 13, removes 3")
   expect screen.contains("Kitchen: 16 goods") and screen.contains("Garden: 16 goods")
@@ -40,7 +30,7 @@ test "a match can be resumed after an arrow key that arrives as Esc and two lett
 }
 
 test "a review is resumed at the move and the alternative that were being browsed" {
-  var seat = after_first_round()
+  var seat = Seat.after_first_round()
   screen = seat.press("{up}{up}{right}")
   expect screen.contains("Move 1 of 3") and screen.contains("Instead, ")
   expect seat.press(escape).contains("Enter resume")
@@ -79,7 +69,7 @@ test "the computer waits while the players are away, and then previews its move 
 }
 
 test "starting another match asks first, and goes ahead only at y" {
-  var seat = after_first_round()
+  var seat = Seat.after_first_round()
   _ = seat.press(escape)
   menu = seat.press("jjj")
   expect menu.contains("Resume          Round 1 · Player 1 1 : 0 Player 2")
@@ -97,7 +87,7 @@ test "starting another match asks first, and goes ahead only at y" {
 }
 
 test "q asks first, and quits only at y" {
-  var seat = after_first_round()
+  var seat = Seat.after_first_round()
   review = seat.press("")
   asked = seat.press("q")
   expect not seat.session.has_quit() and asked.contains(quit_question)
@@ -122,7 +112,7 @@ test "a finished match can be resumed, and is replaced without a question" {
 }
 
 test "q asks on the menu too" {
-  var seat = after_first_round()
+  var seat = Seat.after_first_round()
   menu = seat.press(escape)
   expect seat.press("q").contains(quit_question) and seat.press("n") == menu
   expect not seat.session.has_quit()

@@ -25,6 +25,13 @@ pub fn player_style(player: Player) -> Style {
   Style { bold: true, color: if player is :one { :cyan } else { :magenta } }
 }
 
+// All that a player sees of the shop while they choose a move.
+pub fn turn_board(catalog: Catalog, move: Move) {
+  department_tabs(catalog, move.department)
+  filter_panel(catalog, move)
+  preview_panel(catalog, move)
+}
+
 // Lists the departments with their stock. One that has no legal filter left is marked as done.
 pub fn department_tabs(catalog: Catalog, current: Size) {
   ui.row(
@@ -40,7 +47,7 @@ pub fn department_tabs(catalog: Catalog, current: Size) {
 }
 
 // Shows every tag, with how many goods have it now and how many would after the move.
-pub fn filter_panel(catalog: Catalog, move: Move) {
+fn filter_panel(catalog: Catalog, move: Move) {
   shelf = catalog[move.department]
   kept = move.filter.preview(shelf).kept
   ui.panel(

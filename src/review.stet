@@ -157,6 +157,15 @@ pub fn Review.turn_alternative(edit self, steps: Int) {
   @alternative = if place == count { none } else { place }
 }
 
+// The turn being browsed, with the move that's being previewed in it.
+pub fn Review.previewed_turn(self, round: Round) -> Turn {
+  require @turn < round.turns.size
+  claim result.player == round.turns[@turn].player and result.before == round.turns[@turn].before
+
+  played = round.turns[@turn]
+  Turn { ..played, move: @alternative_move() else played.move }
+}
+
 pub fn Review.alternative_move(self) -> Move? {
   claim (result is none) == (@alternative is none)
   claim if result is some(move) { @notes[@turn].alternatives.has(move) }

@@ -37,11 +37,10 @@ pub fn review_screen(game: Game) {
   claim if game.review is not none { preview_panel called }
 
   review = game.review else return
-  turn = game.duel.round.turns[review.turn]
-  move = review.alternative_move() else turn.move
-  department_tabs(turn.before, move.department)
+  turn = review.previewed_turn(game.duel.round)
+  department_tabs(turn.before, turn.move.department)
   turn_list(game, review)
-  preview_panel(turn.before, move)
+  preview_panel(turn.before, turn.move)
   result_line(game, review)
 }
 
@@ -90,6 +89,7 @@ fn result_line(game: Game, review: Review) {
   })
 }
 
+// The caller handles p, which starts a practice.
 pub fn review_keys(edit game: Game) {
   claim game.carries_on_from(old game)
 
@@ -102,7 +102,8 @@ pub fn review_keys(edit game: Game) {
   review = game.review else return
   var hints: List<(Str, Str)> = [("↑↓", "browse")]
   if review.lost_at is not none { hints.push(("b", "losing move")) }
-  if not review.notes[review.turn].alternatives.is_empty() { hints.push(("←→", "winning moves")) }
+  if not review.notes[review.turn].alternatives.is_empty() { hints.push(("←→", "wins")) }
+  hints.push(("p", "practice"))
   if game.duel.champion() is none { hints.push(("n", "next round")) }
   match_hints(hints)
 

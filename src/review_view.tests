@@ -77,7 +77,7 @@ fn expect_alternatives(edit seat: Seat, at: Size, edit solver: Solver) {
   turn = seat.game().duel.round.turns[at]
   others = legal_moves(turn.before).filter(move => move != turn.move)
   winning = others.filter(move => not solver.is_won(after_move(turn.before, move)))
-  expect seat.press("").contains("←→ winning moves") == not winning.is_empty()
+  expect seat.press("").contains("←→ wins") == not winning.is_empty()
   for move in winning {
     screen = seat.press(right)
     expect screen.contains("Instead, {move_name(move)} wins ({winning.size} move")

@@ -4,6 +4,7 @@ import extra/tui { Frame }
 import ./app { App, opponents }
 import ./catalog { Move, legal_moves }
 import ./game { Game, Opponent }
+import ./samples { hide, only }
 import ./view
 
 pub const up = "\x1b[A"
@@ -26,12 +27,30 @@ pub fn Seat.against(opponent: Opponent, seed: u64 = 1) -> Seat {
   seat
 }
 
+// Player 1 has just won the first round, in three moves.
+pub fn Seat.after_first_round() -> Seat {
+  var seat = Seat.against(:friend, seed: 21)
+  for move in [hide(0, :color(:red)), only(0, :color(:blue)), only(0, :material(:wood))] {
+    _ = seat.play(move)
+  }
+
+  seat
+}
+
 pub fn Seat.game(self) -> Game { @app.game else panic("no match has started") }
+
+// This is the practice's cursor if there is one, and otherwise the match's.
+pub fn Seat.cursor(self) -> Move { @app.practice?.cursor else @game().cursor }
 
 // Returns the text on the screen after these keys are typed.
 pub fn Seat.press(edit self, keys: Str) -> Text {
   @session.send_keys(keys)
   @render().text()
+}
+
+pub fn Seat.wait(edit self, time: Duration) -> Text {
+  @session.advance(time)
+  @press("")
 }
 
 // The text that's shown as selected.
@@ -43,14 +62,14 @@ fn Seat.render(edit self) -> Frame {
 
 // Steers the cursor to a move with the keys, and returns the screen that previews it.
 pub fn Seat.aim_at(edit self, move: Move) -> Text {
-  while @game().cursor.department != move.department { _ = @press("\t") }
-  if @game().cursor.filter.mode != move.filter.mode { _ = @press(" ") }
+  while @cursor().department != move.department { _ = @press("\t") }
+  if @cursor().filter.mode != move.filter.mode { _ = @press(" ") }
   for step in 1..=16 {
-    if @game().cursor == move { break }
+    if @cursor() == move { break }
     _ = @press(if step % 4 == 0 { down } else { right })
   }
 
-  expect @game().cursor == move
+  expect @cursor() == move
   @press("")
 }
 

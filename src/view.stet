@@ -1,11 +1,10 @@
 // What the screen shows, and what each key does.
 import extra/term_ui as ui
 import ./app { App, Question }
-import ./board {
-  department_tabs, filter_panel, muted, player_style, preview_panel, selected, strong,
-}
+import ./board { muted, player_style, preview_panel, selected, strong, turn_board }
 import ./controls { is_pressed_toward, key_hints, match_hints }
 import ./game { Game, Opponent }
+import ./practice_view { practice_keys, practice_screen }
 import ./review_view { review_keys, review_screen }
 import ./shop { shop_name }
 import ./turn_view { is_pause_over, pressed_steering, turn_line }
@@ -41,7 +40,7 @@ pub fn show(edit app: App) {
     if fits { current_screen(app) }
 
     // Whichever of these has the keys also draws the last row. The computer's timer is in
-    // `match_keys`, so it's dropped while that isn't called, and starts afresh afterward.
+    // the last two, so it's dropped while they aren't called, and starts afresh afterward.
     if app.question is some(question) {
       question_keys(edit app, question)
     } else if ui.is_pressed(:char('q')) {
@@ -52,6 +51,10 @@ pub fn show(edit app: App) {
       menu_keys(edit app)
     } else if ui.is_pressed(:escape) {
       app.open_menu()
+    } else if ui.is_pressed(:char('p')) {
+      if app.practice is none { app.start_practice() } else { app.leave_practice() }
+    } else if edit app.practice is some(practice) {
+      practice_keys(edit practice)
     } else if edit app.game is some(game) {
       match_keys(edit game)
     }
@@ -67,7 +70,13 @@ spec fn agreed_to_quit(app: App) -> Bool {
 }
 
 fn current_screen(app: App) {
-  if not app.is_in_menu and app.game is some(game) { match_screen(game) } else { menu_screen(app) }
+  if app.is_in_menu { return menu_screen(app) }
+
+  game = app.game else panic("the menu stays until a match starts")
+  match app.practice {
+    some(practice) => practice_screen(practice, game.duel.round_number())
+    none => match_screen(game)
+  }
 }
 
 table wording(question: Question) -> Str {
@@ -144,9 +153,7 @@ fn match_screen(game: Game) {
   score_line(game)
   if game.review is not none { return review_screen(game) }
 
-  department_tabs(game.duel.round.catalog, game.cursor.department)
-  filter_panel(game.duel.round.catalog, game.cursor)
-  preview_panel(game.duel.round.catalog, game.cursor)
+  turn_board(game.duel.round.catalog, game.cursor)
   turn_line(game.opponent, game.duel.round, game.cursor)
 }
 

@@ -1,0 +1,56 @@
+// The screen of a practice, and its keys.
+import extra/term_ui as ui
+import ./board { player_style, preview_panel, strong, turn_board }
+import ./catalog { Catalog, Move }
+import ./controls { match_hints }
+import ./practice { Practice }
+import ./turn_view { is_pause_over, pressed_steering, turn_line }
+
+// The board shows the move that Enter would play, or the last one once the practice is over.
+spec fn is_practicing(practice: Practice, catalog: Catalog, move: Move) -> Bool {
+  if practice.round.is_over() {
+    practice.round.turns.last() is some(last) and catalog == last.before and move == last.move
+  } else {
+    catalog == practice.round.catalog and move == practice.cursor
+  }
+}
+
+pub fn practice_screen(practice: Practice, round_number: Int) {
+  claim before preview_panel(catalog, move) { is_practicing(practice, catalog, move) }
+  claim preview_panel called
+
+  top_line(round_number)
+  if practice.round.winner() is some(winner) {
+    last = practice.round.turns.last() else panic("a practice starts with a move to make")
+    turn_board(last.before, last.move)
+    ui.label(" {practice.opponent.name_of(winner)} won the practice!", style: player_style(winner))
+  } else {
+    turn_board(practice.round.catalog, practice.cursor)
+    turn_line(practice.opponent, practice.round, practice.cursor)
+  }
+}
+
+fn top_line(round_number: Int) {
+  ui.row(padding: (1, 0), () => {
+    ui.label("Practice", style: strong)
+    ui.label(" · Round {round_number}")
+  })
+}
+
+// The caller handles p, which drops the practice.
+pub fn practice_keys(edit practice: Practice) {
+  var hints = List<(Str, Str)>()
+  if practice.is_persons_turn() {
+    if pressed_steering() is some(steering) { practice.steer(steering) }
+    if ui.is_pressed(:enter) { practice.play_cursor() }
+
+    // These words are shorter than a round's, to leave room for the practice's own keys.
+    hints = [("←↑↓→", "look"), ("Space", "flip"), ("Enter", "play")]
+    if practice.round.catalog.size > 1 { hints.push(("Tab", "dept")) }
+  } else if practice.round.winner() is none {
+    if is_pause_over(practice.round) { practice.play_cursor() }
+    hints = [("Enter", "don't wait")]
+  }
+
+  match_hints(hints + [("p", "leave")])
+}

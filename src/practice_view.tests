@@ -1,0 +1,98 @@
+// Practicing from the review, by the keys.
+import ./samples { hide, only }
+import ./screens { expect_preview, expect_tag_counts }
+import ./seat { Seat, down, right, up }
+
+const only_red = only(0, :color(:red))
+
+// The Head Buyer has just answered "only red" with "only clay".
+fn after_losing() -> Seat {
+  var seat = Seat.against(:computer(:hard), seed: 21)
+  _ = seat.play(only_red)
+  expect seat.wait(2s).contains("Head Buyer won the round!")
+  seat
+}
+
+// This practice starts from the first move, with the cursor on "hide gold".
+fn trying_hide_gold() -> Seat {
+  var seat = after_losing()
+  _ = seat.press("b{right}{right}p")
+  seat
+}
+
+fn first_row(screen: Str) -> Text { screen.lines()[0].words().list().join(" ") }
+
+test "p plays on from the review's alternative, and then brings the review back" {
+  var seat = after_losing()
+  review = seat.press("b{right}{right}")
+  expect review.contains("Move 1 of 2") and review.contains("Instead, hide gold")
+  expect review.contains("You 0 : 1 Head Buyer")
+
+  screen = seat.press("p")
+  expect first_row(screen) == "Practice · Round 1"
+  expect screen.contains("Kitchen, hide gold: keeps 16, removes 8") and screen.contains("Your move")
+  expect_preview(screen, seat.game().duel.round.turns[0].before, hide(0, :color(:gold)))
+  expect seat.press("\r").contains("Head Buyer picks hide storage")
+  expect seat.wait(2s).contains("Head Buyer played hide storage")
+
+  _ = seat.play(hide(0, :material(:tin)))
+  expect seat.wait(2s).contains("Head Buyer played hide play")
+
+  last_move = seat.aim_at(only(0, :material(:clay)))
+  ending = seat.press("\r")
+  expect ending.contains("You won the practice!") and first_row(ending) == "Practice · Round 1"
+  expect ending.lines()[1..22] == last_move.lines()[1..22]
+  for key in [up, right, " ", "\t", "\r", "n", "b", "?"] { expect seat.press(key) == ending }
+  expect seat.wait(1m) == ending and seat.press("p") == review
+}
+
+test "from the computer's move, it picks afresh and plays after its pause" {
+  var seat = after_losing()
+  review = seat.press("")
+  screen = seat.press("p")
+  expect screen.contains("Kitchen: 8 goods")
+  expect ["tin", "clay", "large", "storage", "display"].any(
+    tag => screen.contains("Head Buyer picks only {tag}…")
+  )
+
+  for key in [down, " ", "?", "u"] { expect seat.press(key) == screen }
+  expect seat.wait(1999ms) == screen
+
+  ending = seat.wait(1ms)
+  expect ending.contains("Head Buyer won the practice!") and seat.press("u") == ending
+  expect seat.press("p") == review and review.contains("You 0 : 1 Head Buyer")
+}
+
+test "a practice that's started again gives the computer its whole pause" {
+  var seat = after_losing()
+  _ = seat.press("p")
+  _ = seat.wait(1999ms)
+  screen = seat.press("pp")
+  expect screen.contains(" picks ") and seat.wait(1999ms) == screen
+  expect seat.wait(1ms).contains("won the practice!")
+}
+
+test "p leaves on either player's turn, and n and b do nothing" {
+  var seat = trying_hide_gold()
+  screen = seat.press(each("", "\r", "\r\r"))
+  expect seat.press("n") == screen and seat.press("b") == screen
+
+  review = seat.press("p")
+  expect review.contains("Instead, hide gold") and seat.wait(1m) == review
+}
+
+test "a practice of a later round has all of its departments" {
+  var seat = Seat.after_first_round()
+  _ = seat.press("n")
+  _ = seat.finish_round()
+  turn = seat.game().duel.round.turns[0]
+  screen = seat.press("{up.repeat(30)}p")
+  expect screen.contains("Practice · Round 2") and screen.contains("Player 2 to move")
+  expect screen.contains("Kitchen: 16 goods") and screen.contains("Garden: 16 goods")
+  expect_preview(screen, turn.before, turn.move)
+
+  move = hide(1, :material(:wood))
+  expect_preview(seat.aim_at(move), turn.before, move)
+  expect_tag_counts(seat.press(""), turn.before, move)
+  expect seat.press("\r").contains("Garden: 13 goods")
+}
