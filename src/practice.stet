@@ -5,8 +5,8 @@ import ./catalog { Move, allows, narrowed }
 import ./computer { choose_move, holds_out, suits }
 import ./cursor { Steering, steered }
 import ./game { Opponent }
-import ./round { Round, Turn }
-import ./solver { can_force_win, is_winning }
+import ./round { Player, Round, Turn }
+import ./solver { Solver, can_force_win, is_winning }
 
 pub type Practice {
   pub readonly opponent: Opponent,
@@ -14,9 +14,12 @@ pub type Practice {
   pub readonly round: Round,
   // The move that's being previewed, as in a match.
   pub readonly cursor: Move,
+  // Solving takes too long to do for each frame.
+  winning_moves: List<Move>,
   rng: Rng,
 }
   claim @cursor.department < @round.catalog.size
+  claim every move: Move { @winning_moves.has(move) == is_winning(@round.catalog, move) }
 
   // The computer plays as its level promises, just as it does in a match.
   claim if @opponent is :computer(level) and @round.to_move is :two and not @round.is_over() {
@@ -57,11 +60,29 @@ fn begin_turn(opponent: Opponent, take round: Round, cursor: Move, take rng: Rng
     none
   }
 
-  Practice { opponent, round, cursor: pick else cursor, rng }
+  var solver = Solver.new()
+  winning_moves = solver.winning_moves(round.catalog)
+  Practice { opponent, round, cursor: pick else cursor, winning_moves, rng }
 }
 
 pub fn Practice.is_persons_turn(self) -> Bool {
   not @opponent.is_computer(@round.to_move) and @round.winner() is none
+}
+
+// The player who can force a win, or none once the practice is over.
+pub fn Practice.favorite(self) -> Player? {
+  claim (result is none) == @round.is_over()
+  claim (result == @round.to_move) == can_force_win(@round.catalog)
+
+  // If that's the player who is waiting, they have a winning answer to every move.
+  claim if result == @round.to_move.rival() {
+    every move: Move {
+      if allows(@round.catalog, move) { can_force_win(narrowed(@round.catalog, move)) }
+    }
+  }
+
+  if @round.winner() is not none { return none }
+  if @winning_moves.is_empty() { @round.to_move.rival() } else { @round.to_move }
 }
 
 pub fn Practice.steer(edit self, steering: Steering) {

@@ -1,8 +1,8 @@
-import ./catalog { Catalog, after_move }
+import ./catalog { Catalog, after_move, legal_moves }
 import ./computer { Level }
 import ./plain_game { mover_wins }
 import ./round { Player }
-import ./samples { hide, only, square, three }
+import ./samples { SmallCatalog, as_catalog, hide, only, square, three }
 
 const only_red = only(0, :color(:red))
 
@@ -50,4 +50,18 @@ test "an illegal move isn't played, and the cursor stops once there's no legal o
   practice.play_cursor()
   practice.steer(:switch_mode)
   expect practice.round.winner() == :two and practice.cursor == hide(0, :material(:wood))
+}
+
+test "the favorite agrees with a plain search" (shelves: SmallCatalog, player: Player) {
+  catalog = [three] + as_catalog(shelves).first_items(2)
+  var practice = started(:friend, player, catalog)
+  while legal_moves(practice.round.catalog).last() is some(move) {
+    mover = practice.round.to_move
+    expect practice.favorite()
+      == if mover_wins(practice.round.catalog) { mover } else { mover.rival() }
+    practice.cursor = move
+    practice.play_cursor()
+  }
+
+  expect practice.favorite() is none
 }

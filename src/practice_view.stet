@@ -19,7 +19,7 @@ pub fn practice_screen(practice: Practice, round_number: Int) {
   claim before preview_panel(catalog, move) { is_practicing(practice, catalog, move) }
   claim preview_panel called
 
-  top_line(round_number)
+  top_line(practice, round_number)
   if practice.round.winner() is some(winner) {
     last = practice.round.turns.last() else panic("a practice starts with a move to make")
     turn_board(last.before, last.move)
@@ -30,10 +30,14 @@ pub fn practice_screen(practice: Practice, round_number: Int) {
   }
 }
 
-fn top_line(round_number: Int) {
+fn top_line(practice: Practice, round_number: Int) {
   ui.row(padding: (1, 0), () => {
     ui.label("Practice", style: strong)
     ui.label(" · Round {round_number}")
+    ui.spacer()
+    if practice.favorite() is some(player) {
+      ui.label("{practice.opponent.name_of(player)} can force a win", style: player_style(player))
+    }
   })
 }
 

@@ -29,7 +29,7 @@ test "p plays on from the review's alternative, and then brings the review back"
   expect review.contains("You 0 : 1 Head Buyer")
 
   screen = seat.press("p")
-  expect first_row(screen) == "Practice · Round 1"
+  expect first_row(screen) == "Practice · Round 1 You can force a win"
   expect screen.contains("Kitchen, hide gold: keeps 16, removes 8") and screen.contains("Your move")
   expect_preview(screen, seat.game().duel.round.turns[0].before, hide(0, :color(:gold)))
   expect seat.press("\r").contains("Head Buyer picks hide storage")
@@ -50,6 +50,7 @@ test "from the computer's move, it picks afresh and plays after its pause" {
   var seat = after_losing()
   review = seat.press("")
   screen = seat.press("p")
+  expect first_row(screen) == "Practice · Round 1 Head Buyer can force a win"
   expect screen.contains("Kitchen: 8 goods")
   expect ["tin", "clay", "large", "storage", "display"].any(
     tag => screen.contains("Head Buyer picks only {tag}…")
@@ -95,4 +96,13 @@ test "a practice of a later round has all of its departments" {
   expect_preview(seat.aim_at(move), turn.before, move)
   expect_tag_counts(seat.press(""), turn.before, move)
   expect seat.press("\r").contains("Garden: 13 goods")
+}
+
+test "the top line follows the moves that are played, and never the preview" {
+  var seat = trying_hide_gold()
+  expect first_row(seat.press("\r")).ends_with("You can force a win")
+  expect first_row(seat.wait(2s)).ends_with("You can force a win")
+  expect first_row(seat.aim_at(only_red)).ends_with("You can force a win")
+  expect first_row(seat.press("\r")).ends_with("Head Buyer can force a win")
+  expect first_row(seat.wait(2s)) == "Practice · Round 1"
 }
