@@ -9,6 +9,7 @@ import ./tag_grid { Facet }
 
 pub const muted = Style { dim: true }
 pub const strong = Style { bold: true }
+pub const good_news = Style { color: :green, bold: true }
 pub const selected = Style { bold: true, reverse: true }
 
 const tag_cell_width = 16

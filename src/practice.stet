@@ -8,18 +8,30 @@ import ./game { Opponent }
 import ./round { Player, Round, Turn }
 import ./solver { Solver, can_force_win, is_winning }
 
+// A move that wins and how many would, or else that none does.
+pub type Hint = wins(move: Move, count: Size) | no_win
+
 pub type Practice {
   pub readonly opponent: Opponent,
   // This has just the moves that were played in the practice.
   pub readonly round: Round,
   // The move that's being previewed, as in a match.
   pub readonly cursor: Move,
+  // This stays until the cursor or the position changes.
+  pub readonly hint: Hint? = none,
   // Solving takes too long to do for each frame.
   winning_moves: List<Move>,
   rng: Rng,
 }
   claim @cursor.department < @round.catalog.size
   claim every move: Move { @winning_moves.has(move) == is_winning(@round.catalog, move) }
+  claim @winning_moves.all_distinct(move => move)
+
+  // A hint never lies, or outlives the position and the preview that it was about.
+  claim if @hint is some(:no_win) { not can_force_win(@round.catalog) }
+  claim if @hint is some(:wins(move, count)) {
+    is_winning(@round.catalog, move) and move == @cursor and count == @winning_moves.size
+  }
 
   // The computer plays as its level promises, just as it does in a match.
   claim if @opponent is :computer(level) and @round.to_move is :two and not @round.is_over() {
@@ -90,7 +102,26 @@ pub fn Practice.steer(edit self, steering: Steering) {
   claim if not (old self).is_persons_turn() { identical(self, old self) }
 
   if not @is_persons_turn() { return }
-  @cursor = steered(@cursor, steering, @round.catalog)
+  next = steered(@cursor, steering, @round.catalog)
+  if next != @cursor { (@cursor, @hint) = (next, none) }
+}
+
+// Moves the cursor to the next of the winning moves, or says that there's none.
+pub fn Practice.give_hint(edit self) {
+  claim @round == old @round
+  claim if (old self).is_persons_turn() { @hint is not none } else { identical(self, old self) }
+  claim if not can_force_win(@round.catalog) { @cursor == old @cursor }
+
+  if not @is_persons_turn() { return }
+  if @winning_moves.is_empty() {
+    @hint = :no_win
+    return
+  }
+
+  count = @winning_moves.size
+  place = if @winning_moves.find(@cursor) is some(at) { (at + 1) % count } else { 0 }
+  @cursor = @winning_moves[place]
+  @hint = :wins(@cursor, count)
 }
 
 // Plays the move that's being previewed, if it's legal.

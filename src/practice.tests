@@ -1,6 +1,6 @@
 import ./catalog { Catalog, after_move, legal_moves }
 import ./computer { Level }
-import ./plain_game { mover_wins }
+import ./plain_game { mover_wins, outcomes }
 import ./round { Player }
 import ./samples { SmallCatalog, as_catalog, hide, only, square, three }
 
@@ -64,4 +64,27 @@ test "the favorite agrees with a plain search" (shelves: SmallCatalog, player: P
   }
 
   expect practice.favorite() is none
+}
+
+test "the hints are just the moves that win in a plain search" (shelves: SmallCatalog) {
+  catalog = [three] + as_catalog(shelves).first_items(2)
+  wins = outcomes(catalog).count(next => not mover_wins(next))
+  var practice = started(:friend, :one, catalog), hinted = Set<Move>()
+  for _ in 0..wins {
+    practice.give_hint()
+    expect practice.hint == :wins(practice.cursor, wins)
+    expect not mover_wins(after_move(catalog, practice.cursor))
+    hinted.add(practice.cursor)
+  }
+
+  practice.give_hint()
+  expect hinted.size == wins and (practice.hint == :no_win) == (wins == 0)
+}
+
+test "that no move wins is still said after an illegal move is refused" {
+  var practice = started(:friend, :one, [square])
+  practice.steer(:toward(:up))
+  practice.give_hint()
+  practice.play_cursor()
+  expect practice.round.turns.is_empty() and practice.hint == :no_win
 }

@@ -1,9 +1,11 @@
 // The screen of a practice, and its keys.
 import extra/term_ui as ui
-import ./board { player_style, preview_panel, strong, turn_board }
+import extra/tui { Run }
+import ./board { good_news, player_style, preview_panel, strong, turn_board }
 import ./catalog { Catalog, Move }
 import ./controls { match_hints }
-import ./practice { Practice }
+import ./practice { Hint, Practice }
+import ./shop { move_name }
 import ./turn_view { is_pause_over, pressed_steering, turn_line }
 
 // The board shows the move that Enter would play, or the last one once the practice is over.
@@ -26,7 +28,8 @@ pub fn practice_screen(practice: Practice, round_number: Int) {
     ui.label(" {practice.opponent.name_of(winner)} won the practice!", style: player_style(winner))
   } else {
     turn_board(practice.round.catalog, practice.cursor)
-    turn_line(practice.opponent, practice.round, practice.cursor)
+    message = practice.hint.map(hint => wording(hint))
+    turn_line(practice.opponent, practice.round, practice.cursor, message)
   }
 }
 
@@ -41,20 +44,32 @@ fn top_line(practice: Practice, round_number: Int) {
   })
 }
 
+fn wording(hint: Hint) -> Run {
+  match hint {
+    :wins(move, count) => Run {
+      text: "Hint: {move_name(move)} wins ({count.with_noun("move", "moves")} would).",
+      style: good_news,
+    }
+    :no_win => Run { text: "No move wins from here.", style: strong }
+  }
+}
+
 // The caller handles p, which drops the practice.
 pub fn practice_keys(edit practice: Practice) {
-  var hints = List<(Str, Str)>()
+  var keys = List<(Str, Str)>()
   if practice.is_persons_turn() {
     if pressed_steering() is some(steering) { practice.steer(steering) }
     if ui.is_pressed(:enter) { practice.play_cursor() }
+    if ui.is_pressed(:char('?')) { practice.give_hint() }
 
     // These words are shorter than a round's, to leave room for the practice's own keys.
-    hints = [("←↑↓→", "look"), ("Space", "flip"), ("Enter", "play")]
-    if practice.round.catalog.size > 1 { hints.push(("Tab", "dept")) }
+    keys = [("←↑↓→", "look"), ("Space", "flip"), ("Enter", "play")]
+    if practice.round.catalog.size > 1 { keys.push(("Tab", "dept")) }
+    keys.push(("?", "hint"))
   } else if practice.round.winner() is none {
     if is_pause_over(practice.round) { practice.play_cursor() }
-    hints = [("Enter", "don't wait")]
+    keys = [("Enter", "don't wait")]
   }
 
-  match_hints(hints + [("p", "leave")])
+  match_hints(keys + [("p", "leave")])
 }

@@ -1,7 +1,10 @@
 // Practicing from the review, by the keys.
+import ./catalog { Move }
+import ./goods { Tag }
 import ./samples { hide, only }
 import ./screens { expect_preview, expect_tag_counts }
 import ./seat { Seat, down, right, up }
+import ./shop { move_name }
 
 const only_red = only(0, :color(:red))
 
@@ -35,10 +38,12 @@ test "p plays on from the review's alternative, and then brings the review back"
   expect seat.press("\r").contains("Head Buyer picks hide storage")
   expect seat.wait(2s).contains("Head Buyer played hide storage")
 
-  _ = seat.play(hide(0, :material(:tin)))
+  expect seat.press("?").contains("Hint: hide tin in Kitchen wins (1 move would).")
+  expect not seat.press("\r").contains("Hint")
   expect seat.wait(2s).contains("Head Buyer played hide play")
 
-  last_move = seat.aim_at(only(0, :material(:clay)))
+  last_move = seat.press("?")
+  expect last_move.contains("Hint: only clay in Kitchen wins")
   ending = seat.press("\r")
   expect ending.contains("You won the practice!") and first_row(ending) == "Practice · Round 1"
   expect ending.lines()[1..22] == last_move.lines()[1..22]
@@ -105,4 +110,74 @@ test "the top line follows the moves that are played, and never the preview" {
   expect first_row(seat.aim_at(only_red)).ends_with("You can force a win")
   expect first_row(seat.press("\r")).ends_with("Head Buyer can force a win")
   expect first_row(seat.wait(2s)) == "Practice · Round 1"
+}
+
+test "hints go round all the winning moves, and play nothing" {
+  var seat = after_losing(), hinted = List<Move>()
+  start = seat.game().duel.round.turns[0].before
+  expect first_row(seat.press("bp")).ends_with("You can force a win") and seat.cursor() == only_red
+
+  for _ in 0..7 {
+    screen = seat.press("?")
+    expect screen.contains("Hint: {move_name(seat.cursor())} wins (6 moves would).")
+    expect_preview(screen, start, seat.cursor())
+    hinted.push(seat.cursor())
+  }
+
+  tags: List<Tag> = [
+    :color(:red),
+    :color(:gold),
+    :material(:clay),
+    :scale(:large),
+    :purpose(:play),
+    :purpose(:display),
+  ]
+  expect Set.of(hinted[..6]) == Set.of(tags.map(tag => hide(0, tag))) and hinted[6] == hinted[0]
+}
+
+test "a hint stays until the cursor moves" {
+  var seat = trying_hide_gold()
+  screen = seat.press("?")
+  expect screen.contains("Hint: ")
+
+  // With one department, Tab leaves the cursor where it is.
+  for key in ["\t", "n", "b", "u"] { expect seat.press(key) == screen }
+  expect seat.wait(1m) == screen and not seat.press(each(down, " ")).contains("Hint")
+}
+
+test "a hint says when no move wins, and leaves the cursor" {
+  var seat = Seat.after_first_round()
+  screen = seat.press("{up}p")
+  expect screen.contains("Player 2 to move") and screen.contains("Kitchen: 16 goods")
+  expect first_row(screen).ends_with("Player 1 can force a win")
+
+  hinted = seat.press("?")
+  expect hinted.contains("No move wins from here.") and hinted.contains("Player 2 to move")
+  expect seat.cursor() == only(0, :color(:blue))
+
+  played = seat.press("\r")
+  expect not played.contains("No move wins") and played.contains("only blue: removes nothing")
+  expect seat.press("\r") == played
+  expect seat.play(only(0, :material(:wood))).contains("Player 1 won the practice!")
+}
+
+test "hints change department and mode" {
+  var seat = Seat.after_first_round()
+  _ = seat.press("n")
+  for move in [
+    only(0, :scale(:small)),
+    only(1, :color(:blue)),
+    hide(0, :color(:blue)),
+    hide(1, :material(:clay)),
+  ] {
+    _ = seat.play(move)
+  }
+
+  screen = seat.press("bp")
+  expect first_row(screen) == "Practice · Round 2 Player 2 can force a win"
+  expect screen.contains("Kitchen: 16 goods") and screen.contains("Garden: 16 goods")
+
+  previews = seat.press("?") + seat.press("?")
+  expect previews.contains("Kitchen, hide large: keeps 11")
+  expect previews.contains("Garden, only small: keeps 9")
 }

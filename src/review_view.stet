@@ -1,7 +1,7 @@
 // The screen after a round, on which the players browse its moves.
 import extra/term_ui as ui
 import extra/tui { Style }
-import ./board { department_tabs, muted, player_style, preview_panel, selected }
+import ./board { department_tabs, good_news, muted, player_style, preview_panel, selected }
 import ./catalog { Catalog, Move }
 import ./controls { is_pressed_toward, match_hints }
 import ./game { Game }
@@ -70,10 +70,7 @@ fn turn_row(game: Game, review: Review, at: Size) {
 fn result_line(game: Game, review: Review) {
   if review.alternative_move() is some(move) {
     choices = review.notes[review.turn].alternatives.size.with_noun("move", "moves")
-    return ui.label(" Instead, {move_name(move)} wins ({choices} would).", style: Style {
-      color: :green,
-      bold: true,
-    })
+    return ui.label(" Instead, {move_name(move)} wins ({choices} would).", style: good_news)
   }
 
   winner = game.duel.round.winner() else panic("only a finished round is reviewed")

@@ -1,5 +1,6 @@
 // The line below the board on a player's turn, and the keys and the timer that carry a turn on.
 import extra/term_ui as ui
+import extra/tui { Run }
 import ./board { player_style }
 import ./catalog { Move }
 import ./controls { is_pressed_toward }
@@ -12,11 +13,14 @@ import ./tag_grid { Direction }
 // How long the computer's move is previewed before it's played.
 const computer_pause = 2s
 
-pub fn turn_line(opponent: Opponent, round: Round, cursor: Move) {
+// Says whose turn it is, and then gives the message, or else the last move.
+pub fn turn_line(opponent: Opponent, round: Round, cursor: Move, message: Run? = none) {
   ui.row(padding: (1, 0), () => {
     ui.label(prompt(opponent, round, cursor), style: player_style(round.to_move))
     ui.spacer()
-    if round.turns.last() is some(turn) {
+    if message is some(run) {
+      ui.label(run.text, style: run.style)
+    } else if round.turns.last() is some(turn) {
       ui.label("{opponent.name_of(turn.player)} played {move_name(turn.move)}")
     }
   })
