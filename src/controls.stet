@@ -4,6 +4,10 @@ import extra/tui { Key, Run }
 import ./board { muted, strong }
 import ./tag_grid { Direction }
 
+// The largest shelf has to fit, or a preview would leave goods out.
+pub const min_columns = 80
+pub const min_rows = 24
+
 // The arrow for a direction, and its letter in vi.
 table keys_for(direction: Direction) -> (Key, Key) {
   :up    => (:up, :char('k'))
@@ -23,10 +27,14 @@ pub fn match_hints(take hints: List<(Str, Str)>) {
 
 // Lists keys and what they do. Unlike `ui.key_help`, it can give several keys one entry.
 pub fn key_hints(hints: [(Str, Str)]) {
+  // The entries close up if they'd otherwise be cut off in the narrowest window.
+  width = hints.sum(((key, action)) => " {key} {action} ".char_count())
+  gap = if width <= min_columns { " " } else { "" }
+
   var runs = List<Run>()
   for (key, action) in hints {
     runs.push(Run { text: " {key}", style: strong })
-    runs.push(Run { text: " {action} ", style: muted })
+    runs.push(Run { text: " {action}{gap}", style: muted })
   }
 
   ui.styled_text(runs, wraps: false)

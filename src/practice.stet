@@ -137,3 +137,29 @@ pub fn Practice.play_cursor(edit self) {
   var round = @round
   if round.play(@cursor) { self = begin_turn(@opponent, round, @cursor, @rng) }
 }
+
+// Takes back the last move that a person made, with any reply to it.
+pub fn Practice.take_back(edit self) {
+  spec turns = old @round.turns
+  claim if every turn in turns { @opponent.is_computer(turn.player) } {
+    identical(self, old self)
+  } else {
+    @round.turns.size < turns.size and @round.turns == turns[..@round.turns.size]
+  }
+
+  // A person is back just before their move, and no other move of a person's was taken with it.
+  claim if turns.get(@round.turns.size) is some(turn) {
+    @round.catalog == turn.before
+      and @round.to_move == turn.player
+      and @cursor == turn.move
+      and not @opponent.is_computer(turn.player)
+      and every later in @round.turns.size + 1..turns.size {
+        @opponent.is_computer(turns[later].player)
+      }
+  }
+
+  at = @round.turns.find_last_where(turn => not @opponent.is_computer(turn.player)) else return
+  var round = @round
+  round.rewind(at)
+  self = begin_turn(@opponent, round, @round.turns[at].move, @rng)
+}

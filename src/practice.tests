@@ -88,3 +88,21 @@ test "that no move wins is still said after an illegal move is refused" {
   practice.play_cursor()
   expect practice.round.turns.is_empty() and practice.hint == :no_win
 }
+
+test "the move with which the computer opened can't be taken back" {
+  var practice = started(:computer(:hard), :two, [square, square, three])
+  practice.take_back()
+  practice.play_cursor()
+  opened = practice.round
+  practice.give_hint()
+  practice.take_back()
+  expect practice.round == opened and opened.turns.size == 1 and practice.hint == :no_win
+
+  practice.cursor = only_red
+  for _ in 0..each(1, 2) { practice.play_cursor() }
+  expect practice.round != opened
+  for _ in 0..2 {
+    practice.take_back()
+    expect practice.round == opened and practice.cursor == only_red and practice.hint is none
+  }
+}

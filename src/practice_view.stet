@@ -56,6 +56,8 @@ fn wording(hint: Hint) -> Run {
 
 // The caller handles p, which drops the practice.
 pub fn practice_keys(edit practice: Practice) {
+  if ui.is_pressed(:char('u')) { practice.take_back() }
+
   var keys = List<(Str, Str)>()
   if practice.is_persons_turn() {
     if pressed_steering() is some(steering) { practice.steer(steering) }
@@ -71,5 +73,5 @@ pub fn practice_keys(edit practice: Practice) {
     keys = [("Enter", "don't wait")]
   }
 
-  match_hints(keys + [("p", "leave")])
+  match_hints(keys + [("u", "undo"), ("p", "leave")])
 }

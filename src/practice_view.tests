@@ -161,6 +161,61 @@ test "a hint says when no move wins, and leaves the cursor" {
   expect seat.play(only(0, :material(:wood))).contains("Player 1 won the practice!")
 }
 
+test "between friends, u takes back one move at a time" {
+  var seat = Seat.after_first_round()
+  start = seat.press("{up}p")
+  _ = seat.press("?\r\r")
+  _ = seat.play(only(0, :material(:wood)))
+
+  screen = seat.press("u")
+  expect screen.contains("Kitchen: 4 goods") and screen.contains("Player 1 to move")
+  expect seat.cursor() == only(0, :material(:wood))
+  expect seat.press("?u") == start and seat.press("u") == start
+}
+
+test "u takes back a move with the computer's reply, whether that's picked or played" {
+  var seat = trying_hide_gold()
+  start = seat.press("")
+  _ = seat.press("\r")
+  _ = seat.wait(2s)
+  before = seat.aim_at(only_red)
+  expect before.contains("Kitchen: 14 goods") and before.contains("You can force a win")
+
+  expect seat.press("\r").contains(" picks ")
+  _ = seat.wait(1s)
+  expect seat.press("u") == before and seat.wait(5s) == before
+
+  _ = seat.press("\r")
+  expect seat.wait(2s).contains("Head Buyer won the practice!")
+  expect seat.press("u") == before
+  expect seat.press("u") == start and seat.press("u") == start
+}
+
+test "a move that's taken back and played again gives the computer its whole pause" {
+  var seat = trying_hide_gold()
+  screen = seat.press("\r")
+  _ = seat.wait(1999ms)
+  expect seat.press("u\r") == screen and seat.wait(1999ms) == screen
+  expect seat.wait(1ms).contains("Your move")
+}
+
+fn last_row(screen: Str) -> Text { screen.lines()[23].words().list().join(" ") }
+
+test "the review and the practice list all of their keys" {
+  var seat = after_losing()
+  expect last_row(seat.press("b"))
+    == "↑↓ browse b losing move ←→ wins p practice n next round Esc menu q quit"
+
+  always = "u undo p leave Esc menu q quit"
+  expect last_row(seat.press("p")) == "←↑↓→ look Space flip Enter play ? hint {always}"
+  expect last_row(seat.press("\r")) == "Enter don't wait {always}"
+  expect last_row(seat.press("\r")) == always
+
+  _ = seat.press("pn")
+  _ = seat.finish_round()
+  expect last_row(seat.press("bp")) == "←↑↓→ look Space flip Enter play Tab dept ? hint {always}"
+}
+
 test "hints change department and mode" {
   var seat = Seat.after_first_round()
   _ = seat.press("n")

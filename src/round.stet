@@ -61,6 +61,17 @@ pub fn Round.play(edit self, move: Move) -> Bool {
   true
 }
 
+// Takes back this turn, and all that came after it.
+pub fn Round.rewind(edit self, at: Size) {
+  require at < @turns.size
+  claim @turns == (old @turns)[..at]
+  claim @catalog == (old @turns)[at].before and @to_move == (old @turns)[at].player
+
+  turn = @turns[at]
+  (@catalog, @to_move) = (turn.before, turn.player)
+  @turns.truncate(at)
+}
+
 // Whoever has no legal filter loses. Returns none while the round goes on.
 pub fn Round.winner(self) -> Player? {
   claim (result is none) == any move: Move { allows(@catalog, move) }

@@ -2,16 +2,12 @@
 import extra/term_ui as ui
 import ./app { App, Question }
 import ./board { muted, player_style, preview_panel, selected, strong, turn_board }
-import ./controls { is_pressed_toward, key_hints, match_hints }
+import ./controls { is_pressed_toward, key_hints, match_hints, min_columns, min_rows }
 import ./game { Game, Opponent }
 import ./practice_view { practice_keys, practice_screen }
 import ./review_view { review_keys, review_screen }
 import ./shop { shop_name }
 import ./turn_view { is_pause_over, pressed_steering, turn_line }
-
-// The largest shelf has to fit, or a preview would leave goods out.
-const min_columns = 80
-const min_rows = 24
 
 const rules: List<Text> = [
   "Take turns filtering the shop's catalog, as in \"only red\" or \"hide tin\". A filter must remove at least one good and keep at least one. Whoever has no such filter loses the round.",
