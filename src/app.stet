@@ -41,6 +41,15 @@ pub fn App.has_unfinished_match(self) -> Bool {
 
 pub spec fn App.is_paused(self) -> Bool { @is_in_menu or @question is not none }
 
+// The match is the same in every way, and so are those that would be dealt after it.
+pub spec fn App.has_same_matches_as(self, other: App) -> Bool {
+  identical(@game, other.game) and identical(@rng, other.rng)
+}
+
+pub spec fn App.practices_only_in_review(self) -> Bool {
+  @practice is none or (@game is some(game) and game.review is not none)
+}
+
 pub fn App.menu(self) -> List<MenuItem> {
   var items = opponents.map(opponent => MenuItem.start(opponent))
   if @game is not none { items.insert(0, :resume) }

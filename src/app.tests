@@ -186,3 +186,93 @@ test "a match goes just the same however often it's interrupted" (
     expect not interrupted.session.has_quit()
   }
 }
+
+test "the menu and a question keep a practice, with its hint and its moves to take back" {
+  var seat = Seat.after_losing()
+  start = seat.press("bp?")
+  expect start.contains("Hint: ")
+  expect seat.press(escape).contains("▸ Resume          Round 1 · You 0 : 1 Head Buyer")
+  expect seat.press("p?u\r") == start
+  expect seat.press("q").contains(quit_question) and seat.press("p?un") == start
+
+  hinted = seat.cursor()
+  later = seat.press("\r\r?")
+  _ = seat.press(escape)
+  expect seat.press("j\r").contains(start_question) and seat.press("nk\r") == later
+  expect seat.press("u").contains("Kitchen: 24 goods") and seat.cursor() == hinted
+}
+
+test "the computer waits in a practice too, and then previews its move in full" {
+  var seat = Seat.after_losing()
+  preview = seat.press("p")
+  _ = seat.wait(1999ms)
+  (leave, size, come_back) =
+    each((escape, (80, 24), "\r"), ("q", (80, 24), "n"), ("p\r", (79, 24), ""))
+  seat.session.resize(size)
+  _ = seat.press(leave)
+  _ = seat.wait(5s)
+  seat.session.resize((80, 24))
+  expect seat.press(come_back) == preview and seat.wait(1999ms) == preview
+  expect seat.wait(1ms).contains("Head Buyer won the practice!")
+}
+
+test "in an unfinished match, even a finished practice asks first" {
+  var seat = Seat.after_losing()
+  expect seat.press("p\r").contains("won the practice!")
+  expect seat.press("q").contains(quit_question) and not seat.session.has_quit()
+
+  _ = seat.press("n{escape}")
+  expect seat.press("j\r").contains(start_question)
+  expect seat.press("y").contains("You 0 : 0 Window Shopper") and seat.app.practice is none
+}
+
+test "a finished match can be practiced, and nothing asks" {
+  var seat = after_last_round()
+  screen = seat.press("p")
+  expect screen.contains("Practice · Round {seat.game().duel.round_number()}")
+
+  var quitting = copy seat
+  _ = quitting.press("q")
+  expect quitting.session.has_quit()
+
+  _ = seat.press(escape)
+  expect seat.press("\r") == screen
+  _ = seat.press(escape)
+  expect seat.press("j\r").contains("You 0 : 0 Window Shopper") and seat.app.practice is none
+}
+
+test "after a practice the computer chooses as it would have, and a real round has no help" {
+  var seat = Seat.after_losing()
+  _ = seat.press(each("", "b{right}{right}p\r\r?\r\r?\rp"))
+  _ = seat.press("n")
+  picked = seat.play(only(0, :color(:red)))
+  expect picked.contains("Head Buyer picks only medium")
+  expect picked.contains("Garden, only medium: keeps 3, removes 13")
+  for key in ["p", "?", "u"] { expect seat.press(key) == picked }
+
+  screen = seat.wait(2s)
+  expect screen.contains("Your move") and not (picked + screen).contains("force a win")
+  for key in ["p", "?", "u"] { expect seat.press(key) == screen }
+}
+
+test "this match and the next go just the same however they're practiced" (
+  seed: u64,
+  choices: [u8; 12],
+) {
+  var steady = Seat.against(opponents[Int(seed % 4)], seed)
+  review = steady.finish_round()
+  var practiced = copy steady
+  _ = practiced.press("{up.repeat(choices[0] % 4)}p")
+  keys = [right, " ", "\r", "j\r", "?", "?\r", "u", "n", "b", "pp"]
+  for choice in choices {
+    _ = practiced.press(keys[choice % keys.size])
+    expect practiced.wait(1s).starts_with(" Practice")
+  }
+
+  expect practiced.press("p{down.repeat(3)}") == review
+  expect practiced.press("n") == steady.press("n")
+  expect practiced.finish_round() == steady.finish_round()
+  expect practiced.game().duel.round == steady.game().duel.round
+  expect practiced.press(escape) == steady.press(escape)
+  expect practiced.press("j\ry") == steady.press("j\ry")
+}

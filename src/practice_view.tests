@@ -8,17 +8,9 @@ import ./shop { move_name }
 
 const only_red = only(0, :color(:red))
 
-// The Head Buyer has just answered "only red" with "only clay".
-fn after_losing() -> Seat {
-  var seat = Seat.against(:computer(:hard), seed: 21)
-  _ = seat.play(only_red)
-  expect seat.wait(2s).contains("Head Buyer won the round!")
-  seat
-}
-
 // This practice starts from the first move, with the cursor on "hide gold".
 fn trying_hide_gold() -> Seat {
-  var seat = after_losing()
+  var seat = Seat.after_losing()
   _ = seat.press("b{right}{right}p")
   seat
 }
@@ -26,7 +18,7 @@ fn trying_hide_gold() -> Seat {
 fn first_row(screen: Str) -> Text { screen.lines()[0].words().list().join(" ") }
 
 test "p plays on from the review's alternative, and then brings the review back" {
-  var seat = after_losing()
+  var seat = Seat.after_losing()
   review = seat.press("b{right}{right}")
   expect review.contains("Move 1 of 2") and review.contains("Instead, hide gold")
   expect review.contains("You 0 : 1 Head Buyer")
@@ -52,7 +44,7 @@ test "p plays on from the review's alternative, and then brings the review back"
 }
 
 test "from the computer's move, it picks afresh and plays after its pause" {
-  var seat = after_losing()
+  var seat = Seat.after_losing()
   review = seat.press("")
   screen = seat.press("p")
   expect first_row(screen) == "Practice · Round 1 Head Buyer can force a win"
@@ -70,7 +62,7 @@ test "from the computer's move, it picks afresh and plays after its pause" {
 }
 
 test "a practice that's started again gives the computer its whole pause" {
-  var seat = after_losing()
+  var seat = Seat.after_losing()
   _ = seat.press("p")
   _ = seat.wait(1999ms)
   screen = seat.press("pp")
@@ -113,7 +105,7 @@ test "the top line follows the moves that are played, and never the preview" {
 }
 
 test "hints go round all the winning moves, and play nothing" {
-  var seat = after_losing(), hinted = List<Move>()
+  var seat = Seat.after_losing(), hinted = List<Move>()
   start = seat.game().duel.round.turns[0].before
   expect first_row(seat.press("bp")).ends_with("You can force a win") and seat.cursor() == only_red
 
@@ -202,7 +194,7 @@ test "a move that's taken back and played again gives the computer its whole pau
 fn last_row(screen: Str) -> Text { screen.lines()[23].words().list().join(" ") }
 
 test "the review and the practice list all of their keys" {
-  var seat = after_losing()
+  var seat = Seat.after_losing()
   expect last_row(seat.press("b"))
     == "↑↓ browse b losing move ←→ wins p practice n next round Esc menu q quit"
 

@@ -37,6 +37,14 @@ pub fn Seat.after_first_round() -> Seat {
   seat
 }
 
+// The Head Buyer has just won the first round, by answering "only red" with "only clay".
+pub fn Seat.after_losing() -> Seat {
+  var seat = Seat.against(:computer(:hard), seed: 21)
+  _ = seat.play(only(0, :color(:red)))
+  expect seat.wait(2s).contains("Head Buyer won the round!")
+  seat
+}
+
 pub fn Seat.game(self) -> Game { @app.game else panic("no match has started") }
 
 // This is the practice's cursor if there is one, and otherwise the match's.

@@ -31,6 +31,22 @@ pub fn show(edit app: App) {
     identical(app.game, (old app).game) or agreed_to_start(old app)
   }
 
+  // The match, finished or not, stays as it was from the start of a practice until it's been left.
+  claim if app.practice is not none
+      or ((old app).practice is not none and not (old app).is_paused()) {
+    app.has_same_matches_as(old app)
+  }
+
+  // A real round gets no help, since there's a practice only while there's a review.
+  claim if (old app).practices_only_in_review() { app.practices_only_in_review() }
+
+  // The menu and the questions keep a practice as it is, and a new match drops it.
+  claim if App.start_game called {
+    app.practice is none
+  } else if (old app).is_paused() or app.is_paused() {
+    identical(app.practice, (old app).practice)
+  }
+
   ui.with_size((columns, rows) => {
     fits = columns >= min_columns and rows >= min_rows
     if fits { current_screen(app) }
