@@ -94,6 +94,9 @@ pub fn Practice.favorite(self) -> Player? {
   }
 
   if @round.winner() is not none { return none }
+
+  // If there's any winning move, the first one shows that the position is won.
+  prove @winning_moves.is_empty() or is_winning(@round.catalog, @winning_moves[0])
   if @winning_moves.is_empty() { @round.to_move.rival() } else { @round.to_move }
 }
 
