@@ -1,10 +1,12 @@
 // Practicing from the review, by the keys.
-import ./catalog { Move }
+import ./app { opponents }
+import ./catalog { Move, legal_moves }
 import ./goods { Tag }
 import ./samples { hide, only }
 import ./screens { expect_preview, expect_tag_counts }
 import ./seat { Seat, down, right, up }
-import ./shop { move_name }
+import ./shop { filter_name, move_name }
+import ./solver { Solver }
 
 const only_red = only(0, :color(:red))
 
@@ -227,4 +229,52 @@ test "hints change department and mode" {
   previews = seat.press("?") + seat.press("?")
   expect previews.contains("Kitchen, hide large: keeps 11")
   expect previews.contains("Garden, only small: keeps 9")
+}
+
+// Practices the round from its first move, and plays each hint that's given. The opener can always
+// force a win, so that has to win, whatever the other player does.
+fn expect_hints_to_win(edit seat: Seat) {
+  opener = seat.game().name_of(seat.game().duel.round.turns[0].player)
+  var screen = seat.press("{up.repeat(30)}p")
+  while not screen.contains("won the practice!") {
+    round = seat.app.practice?.round else panic("the practice was dropped")
+    screen = seat.press("?")
+    expect first_row(screen).ends_with("{opener} can force a win")
+    expect last_row(screen).ends_with("u undo p leave Esc menu q quit")
+    expect_preview(screen, round.catalog, seat.cursor())
+    expect_tag_counts(screen, round.catalog, seat.cursor())
+    if round.turns.size % 2 == 0 {
+      expect screen.contains("Hint: {move_name(seat.cursor())} wins (")
+        and screen.contains(" would).")
+    } else if screen.contains("No move wins from here.") {
+      _ = seat.aim_at(legal_moves(round.catalog)[0])
+    } else {
+      expect screen.contains(" picks {filter_name(seat.cursor().filter)}…")
+    }
+
+    screen = seat.press("\r")
+  }
+
+  expect screen.contains("{opener} won the practice!")
+  _ = seat.press("p")
+}
+
+test "in every round, following the hints wins, and the screen has room for it all" {
+  opponent = each(opponents)
+  var seat = Seat.against(opponent), solver = Solver.new()
+  while seat.game().duel.champion() is none {
+    _ = seat.press("n")
+
+    // Between friends each opener wins, which takes the match to its fifth round.
+    while seat.game().review is none {
+      catalog = seat.game().duel.round.catalog
+      move = solver.winning_moves(catalog).first() else legal_moves(catalog)[0]
+      if not seat.game().is_computers_turn() { _ = seat.aim_at(move) }
+      _ = seat.press("\r")
+    }
+
+    expect_hints_to_win(edit seat)
+  }
+
+  expect seat.game().duel.round.catalog.size == if opponent is :friend { 4 } else { 3 }
 }

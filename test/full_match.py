@@ -1,5 +1,5 @@
 #!/usr/bin/env python3
-"""Plays whole matches through the built program, so the largest catalogs are solved for real."""
+"""Plays and practices whole matches in the built program, to solve the largest catalogs for real."""
 import fcntl
 import os
 import pty
@@ -41,12 +41,22 @@ class Terminal:
         assert os.waitpid(self.pid, 0)[1] == 0, "it didn't end cleanly"
 
 
+def practice(terminal, score):
+    """Practices the whole round, takes it all back, and returns to the review's last move."""
+    terminal.press("k" * 60 + "p", "can force a win")
+    terminal.press("?", "Hint: ")
+    terminal.press(SWEEP * 20, "won the practice!")
+    terminal.press("u" * 60, "can force a win")
+    terminal.press("p" + "j" * 60, score)
+
+
 def play_match(seed, menu_keys, scores):
     terminal = Terminal(seed)
     terminal.press("", "Window Shopper")
     for number, score in enumerate(scores, start=1):
         terminal.press(menu_keys if number == 1 else "n", f"Round {number}")
         terminal.press(SWEEP * 20, score)
+        practice(terminal, score)
     terminal.press("b", "lost the round")
     terminal.quit()
 
