@@ -2,7 +2,7 @@
 
 A duel on the terminal. Two players, or one against the computer, take turns narrowing the catalog of a small shop with filters such as "only red" or "hide tin". A filter must remove at least one good and keep at least one, and whoever has no such filter loses the round.
 
-The first round has one department. Later rounds have up to four, and each turn filters just one of them. Three rounds win the match. After each round you can browse its moves, go back to the one that lost it, and preview what would have won.
+The first round has one department. Later rounds have up to four, and each turn filters just one of them. Three rounds win the match. After each round you can browse its moves, go back to the one that lost it, preview what would have won, and practice from any move.
 
     stet build
     tmp/main             # needs a terminal of at least 80 by 24
@@ -16,9 +16,18 @@ The first round has one department. Later rounds have up to four, and each turn 
 | Tab, Shift-Tab | change department | |
 | Enter | play the filter | |
 | b | | go back to the losing move |
+| p | | practice from just before this move |
 | n | | start the next round |
 
-Esc goes to the menu, where Resume brings the match back as it was. q quits. While a match is unfinished, quitting or starting another asks first, but Ctrl-C always ends the program at once.
+A practice is played like a round, but it counts for nothing, and its top line says who can force a win. It has three more keys:
+
+| Key | In a practice |
+|-|-|
+| ? | preview a winning move, and then each of the others |
+| u | take back your last move, with the computer's reply |
+| p | drop the practice, and go back to the review |
+
+Esc goes to the menu, where Resume brings the match or the practice back as it was. q quits. While a match is unfinished, quitting or starting another asks first, but Ctrl-C always ends the program at once.
 
 In a preview, ● marks a good that stays and × one that goes, and `tin 10→4` says that 4 of the 10 tin goods would be left.
 
@@ -46,9 +55,19 @@ In a preview, ● marks a good that stays and × one that goes, and `tin 10→4`
 - The move that it blames is the loser's last from a won position. They could force a win before it, and the winner could on every turn after it. It blames none only if the loser never had a win. Going back to the losing move always lands on it.
 - Its verdict on each move is right, and the alternatives that it offers are exactly the other moves that would have won.
 
+**Practice**
+- It starts just before the move being browsed, with the same opponent and the same player to move. A person's cursor is on the move that the review was previewing. There's never a practice during a real round.
+- Nothing in a practice changes the match, finished or not: its score, its review, the computer's choices or the catalogs to come, even those of later matches.
+- The menu and the questions change nothing in a practice, except that starting a new match drops it.
+- On a person's turn there's always a hint to be had, and it plays nothing. A hinted move is the one under the cursor, it wins against any play, and the count of winning moves is right. A hint says that none wins only when none does, and then leaves the cursor.
+- The player who's worked out for the top line can force a win from the position on the board. There's nobody just when the practice is over.
+- Playing a move leaves just what its filter keeps, and an illegal one changes nothing. Each opponent picks its moves by the same rules as in a match.
+- Taking back restores the position before the last move that a person made, with the cursor on that move. With no such move, it changes nothing.
+
 **The screen**
 - During a round, the goods that are handed over to be drawn are those that the move under the cursor keeps and removes, in its own department.
 - In a review they're those of the turn being browsed, under the move that was played, or under another that would have won if an alternative is chosen.
+- In a practice they're those of the move under the cursor, or of the last move once it's over.
 
 The screen's proofs stop there, before any text is laid out. None of the proofs rules out a panic.
 
@@ -59,9 +78,10 @@ The solver checks each deal, and the shop deals again until the player who opens
 - What the screen really shows. The tests play whole matches by the keys at 80 by 24, and read the goods, the tag counts and the review's remarks and alternatives on each turn. They try every filter on the largest shelf, and expect all 24 goods to be listed. They check the ink of each color's name, but not the players' or the remarks' colors.
 - What each key does, the computer's two-second pause, a window that's too small, and `--seed`.
 - That Resume and the questions show and work, that a finished match is kept too, and that the computer's pause starts again after them.
+- That a practice's screen shows the hint, the winner and the name for the top line that were worked out, and lists all of its keys. That hints go round all the winning moves, and when their message goes.
 - That Ctrl-C ends the program during a question, and that the mouse is left to the terminal.
 - The rounds' sizes, that a department's goods all differ, and that each tag starts on at least two of them.
 - That the easier opponents do make mistakes, and that each opponent varies its play among the moves that its rules allow.
 - That dealing finishes, and that the game is quick. The slowest key that was measured took about 0.15 s.
 
-The solver, the opponents and the review's verdicts are also compared with a slow search that shares none of their code.
+The solver, the opponents, the review's verdicts and a practice's help are also compared with a slow search that shares none of their code.
