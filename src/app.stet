@@ -30,6 +30,8 @@ pub type App {
 }
 
 pub fn App.new(seed: u64) -> App {
+  claim result.practices_only_in_review()
+
   App { rng: random.new(seed), practice_rng: random.stream(seed, 1) }
 }
 

@@ -27,7 +27,7 @@ pub type Practice {
   claim every move: Move { @winning_moves.has(move) == is_winning(@round.catalog, move) }
   claim @winning_moves.all_distinct(move => move)
 
-  // A hint never lies, or outlives the position and the preview that it was about.
+  // A hint never lies, and a hinted move is the one that's being previewed.
   claim if @hint is some(:no_win) { not can_force_win(@round.catalog) }
   claim if @hint is some(:wins(move, count)) {
     is_winning(@round.catalog, move) and move == @cursor and count == @winning_moves.size
@@ -78,6 +78,8 @@ fn begin_turn(opponent: Opponent, take round: Round, cursor: Move, take rng: Rng
 }
 
 pub fn Practice.is_persons_turn(self) -> Bool {
+  claim result == ((@opponent is :friend or @round.to_move is :one) and not @round.is_over())
+
   not @opponent.is_computer(@round.to_move) and @round.winner() is none
 }
 
