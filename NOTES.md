@@ -1,7 +1,7 @@
 # Notes
 
 ## Open questions about the spec
-None.
+- **When does the computer need to leave my department?** The ticket names only a finished one. Here it also leaves to keep a win, if it's playing perfectly, or to avoid losing on the next move, unless it's the Window Shopper. So a Head Buyer that's winning still leaves often, which rule 4 requires. The Bargain Hunter could be made to stay whenever there's a legal filter, but would be easier to beat. A better chance that I'll slip isn't counted as a need, so a Head Buyer that's losing stays.
 
 ## Rules that must always hold
 1. A filter can be played exactly when it removes at least one good and keeps at least one.
@@ -14,6 +14,7 @@ None.
 8. Visiting the menu, or saying no to a question, changes nothing in the match: not its position, nor the computer's choices, nor its later catalogs. Nor does it change a practice, its hint or its moves to take back.
 9. Nothing that I do in a practice changes the match: not its score, its review, its later catalogs or the computer's later choices.
 10. The help never lies. A hinted move wins against any play, I'm told that none wins only when none does, and the player named on the top line really can force a win.
+11. The computer doesn't leave the department that I just played in without need. Keeping rule 4 is a need.
 
 ## Other rules
 - A filter is "only red" or "hide red", for any one color, material, size or use.
@@ -25,7 +26,9 @@ None.
 - Against the computer, the person opens every round. Between friends, Player 1 opens the first, and a round's loser opens the next.
 - An illegal filter can be previewed, and the preview says why it can't be played.
 - Every computer opponent ends the round when it can. Otherwise the Window Shopper plays at random, and the Bargain Hunter avoids losing on the next move, and plays perfectly once the shop has 10 goods or fewer.
-- In a lost position, the Head Buyer avoids losing on the next move if it can, and either way then leaves the smallest share of winning replies. Each legal filter counts as one reply.
+- The Head Buyer avoids losing on the next move if it can, even in a lost position.
+- Of the moves that those rules allow it, each opponent takes the ones in the department of my latest move, or all of them if none is there. A preview or a move that I took back doesn't count. If the computer opens a practice, my latest move is the one before that in the review.
+- An opponent that's playing perfectly but is lost narrows those to the ones that leave the smallest share of winning replies. Each legal filter counts as one reply. Every opponent picks at random among the moves that are left.
 - The computer's move is previewed for two seconds before it's played. Enter skips the wait. It doesn't move while the menu or a question shows, and afterward previews the same move for a full two seconds.
 - A practice starts from the position just before the move being browsed, with the same players and the same one to move. A person finds the cursor on the move that the review was previewing, and the computer picks afresh.
 - A practice has a round's rules, keys, computer and pause. Its top line says who can force a win after the moves played, whatever is being previewed. A real round has no such help.
