@@ -246,8 +246,13 @@ test "after a practice the computer chooses as it would have, and a real round h
   _ = seat.press(each("", "b{right}{right}p\r\r?\r\r?\rp"))
   _ = seat.press("n")
   picked = seat.play(only(0, :color(:red)))
-  expect picked.contains("Head Buyer picks only medium")
-  expect picked.contains("Garden, only medium: keeps 3, removes 13")
+  expect ["only tin", "only play", "only storage", "only display", "hide clay"].any(
+    filter => picked.contains("picks {filter}…")
+      and picked.contains("Kitchen, {filter}: keeps 1, removes 2")
+  )
+
+  var steady = Seat.in_second_round()
+  expect steady.play(only(0, :color(:red))) == picked
   for key in ["p", "?", "u"] { expect seat.press(key) == picked }
 
   screen = seat.wait(2s)

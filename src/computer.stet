@@ -50,27 +50,32 @@ spec fn share_after(catalog: Catalog, move: Move) -> Share {
 
 spec fn is_at_most(a: Share, b: Share) -> Bool { a.winning * b.replies <= b.winning * a.replies }
 
-// No careful move leaves a smaller share of winning replies.
-spec fn is_stubborn(catalog: Catalog, move: Move) -> Bool {
+// No careful move leaves a smaller share of winning replies. A move in the preferred department is
+// compared with just the others there.
+spec fn is_stubborn(catalog: Catalog, preferred: Size?, move: Move) -> Bool {
   every other: Move {
-    if is_careful(catalog, other) {
+    if is_careful(catalog, other)
+        and (other.department == preferred or move.department != preferred) {
       is_at_most(share_after(catalog, move), share_after(catalog, other))
     }
   }
 }
 
 // What a level that plays perfectly promises of its move in a lost position.
-pub spec fn holds_out(level: Level, catalog: Catalog, move: Move) -> Bool {
-  if plays_perfectly(level, catalog) and not can_force_win(catalog) { is_stubborn(catalog, move) }
+pub spec fn holds_out(level: Level, catalog: Catalog, preferred: Size?, move: Move) -> Bool {
+  if plays_perfectly(level, catalog) and not can_force_win(catalog) {
+    is_stubborn(catalog, preferred, move)
+  }
 }
 
-// Returns none if there's no legal move.
-pub fn choose_move(level: Level, catalog: Catalog, edit rng: Rng) -> Move? {
+// Plays in the preferred department if any move there suits the level. Returns none if there's no
+// legal move.
+pub fn choose_move(level: Level, catalog: Catalog, preferred: Size?, edit rng: Rng) -> Move? {
   claim terminates
   claim (result is not none) == any move: Move { allows(catalog, move) }
   claim if result is some(move) { allows(catalog, move) }
   claim if result is some(move) {
-    suits(level, catalog, move) and holds_out(level, catalog, move)
+    suits(level, catalog, move) and holds_out(level, catalog, preferred, move)
   }
 
   // The hardest opponent never gives away a won position.
@@ -78,14 +83,14 @@ pub fn choose_move(level: Level, catalog: Catalog, edit rng: Rng) -> Move? {
     result is some(move) and is_winning(catalog, move)
   }
 
-  rng.choice(candidates(level, catalog))
+  rng.choice(candidates(level, catalog, preferred))
 }
 
 // The moves that a level finds equally good.
-fn candidates(level: Level, catalog: Catalog) -> List<Move> {
+fn candidates(level: Level, catalog: Catalog, preferred: Size?) -> List<Move> {
   claim result.is_empty() == not any move: Move { allows(catalog, move) }
   claim every move in result { suits(level, catalog, move) }
-  claim every move in result { holds_out(level, catalog, move) }
+  claim every move in result { holds_out(level, catalog, preferred, move) }
 
   moves = legal_moves(catalog)
   endings = moves.filter(move => ends_round(catalog, move))
@@ -95,14 +100,21 @@ fn candidates(level: Level, catalog: Catalog) -> List<Move> {
     is_last(catalog, move) and is_winning(catalog, move) and is_safe(catalog, move)
   }
 
-  if not endings.is_empty() { return endings }
+  if not endings.is_empty() { return preferring(preferred, endings) }
   prove every move: Move { not is_last(catalog, move) }
 
   match level {
-    :easy => moves
-    :medium if catalog.sum(shelf => shelf.size) > medium_horizon => careful_moves(catalog)
-    :medium | :hard => best_moves(catalog)
+    :easy => preferring(preferred, moves)
+    :medium if catalog.sum(shelf => shelf.size) > medium_horizon =>
+      preferring(preferred, careful_moves(catalog))
+    :medium | :hard => best_moves(catalog, preferred)
   }
+}
+
+// The moves that are in this department, or all of them if none is.
+fn preferring(department: Size?, take moves: List<Move>) -> List<Move> {
+  there = moves.filter(move => move.department == department)
+  if there.is_empty() { moves } else { there }
 }
 
 fn ends_round(catalog: Catalog, move: Move) -> Bool {
@@ -133,7 +145,7 @@ fn careful_moves(catalog: Catalog) -> List<Move> {
 }
 
 // The winning moves, or in a lost position those that make the other player's win hardest to find.
-fn best_moves(catalog: Catalog) -> List<Move> {
+fn best_moves(catalog: Catalog, preferred: Size?) -> List<Move> {
   claim result.is_empty() == not any move: Move { allows(catalog, move) }
   claim every move in result { is_careful(catalog, move) }
   claim if can_force_win(catalog) {
@@ -141,7 +153,7 @@ fn best_moves(catalog: Catalog) -> List<Move> {
   }
 
   claim if not can_force_win(catalog) {
-    every move in result { is_stubborn(catalog, move) }
+    every move in result { is_stubborn(catalog, preferred, move) }
   }
 
   var solver = Solver.new()
@@ -149,9 +161,9 @@ fn best_moves(catalog: Catalog) -> List<Move> {
 
   // A reply that ended the round would be a winning one.
   prove every move in winning { is_safe(catalog, move) }
-  if not winning.is_empty() { return winning }
+  if not winning.is_empty() { return preferring(preferred, winning) }
 
-  most_stubborn(catalog, careful_moves(catalog), edit solver)
+  most_stubborn(catalog, preferring(preferred, careful_moves(catalog)), edit solver)
 }
 
 // The moves that leave the smallest share of winning replies.

@@ -4,7 +4,7 @@ import ./computer { choose_move }
 
 // Both sides play perfectly, so whoever opened the round wins it.
 fn Duel.play_out(edit self, edit rng: Rng) {
-  while choose_move(:hard, @round.catalog, edit rng) is some(move) { expect @play(move) }
+  while choose_move(:hard, @round.catalog, none, edit rng) is some(move) { expect @play(move) }
 }
 
 test "later rounds have more departments, and three wins end the match" {

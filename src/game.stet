@@ -124,13 +124,16 @@ pub fn Game.play_cursor(edit self) {
 
   // A computer that's lost picks its reply as its level promises.
   claim if allows(before, move) and @opponent is :computer(level) and @duel.round.to_move is :two {
-    @review is not none or holds_out(level, @duel.round.catalog, @cursor)
+    @review is not none or holds_out(level, @duel.round.catalog, move.department, @cursor)
   }
 
   if not @duel.play(@cursor) { return }
   if @duel.round.winner() is not none { @review = Review.new(@duel.round) }
   if @opponent is :computer(level) and @duel.round.to_move is :two {
-    if choose_move(level, @duel.round.catalog, edit @rng) is some(reply) { @cursor = reply }
+    preferred = @duel.round.last_department()
+    if choose_move(level, @duel.round.catalog, preferred, edit @rng) is some(reply) {
+      @cursor = reply
+    }
   }
 }
 

@@ -35,7 +35,7 @@ pub type Practice {
 
   // The computer plays as its level promises, just as it does in a match.
   claim if @opponent is :computer(level) and @round.to_move is :two and not @round.is_over() {
-    suits(level, @round.catalog, @cursor) and holds_out(level, @round.catalog, @cursor)
+    suits(level, @round.catalog, @cursor) and holds_out(level, @round.catalog, none, @cursor)
   }
 
   // So the hardest opponent keeps any win that it has.
@@ -67,7 +67,7 @@ fn begin_turn(opponent: Opponent, take round: Round, cursor: Move, take rng: Rng
   require cursor.department < round.catalog.size
 
   pick: Move? = if opponent is :computer(level) and round.to_move is :two {
-    choose_move(level, round.catalog, edit rng)
+    choose_move(level, round.catalog, none, edit rng)
   } else {
     none
   }

@@ -45,6 +45,9 @@ pub fn Round.new(take catalog: Catalog, opener: Player) -> Round {
   Round { catalog, to_move: opener }
 }
 
+// Where the latest move was played.
+pub fn Round.last_department(self) -> Size? { @turns.last()?.move.department }
+
 // Plays a move if it's legal, and says whether it was.
 pub fn Round.play(edit self, move: Move) -> Bool {
   claim result == allows(old @catalog, move)

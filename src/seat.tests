@@ -3,6 +3,7 @@ import extra/term_ui as ui
 import extra/tui { Frame }
 import ./app { App, opponents }
 import ./catalog { Move, legal_moves }
+import ./computer { Level }
 import ./game { Game, Opponent }
 import ./samples { hide, only }
 import ./view
@@ -42,6 +43,14 @@ pub fn Seat.after_losing() -> Seat {
   var seat = Seat.against(:computer(:hard), seed: 21)
   _ = seat.play(only(0, :color(:red)))
   expect seat.wait(2s).contains("Head Buyer won the round!")
+  seat
+}
+
+// The computer has won the first round, by answering "only red", and the second has just begun.
+pub fn Seat.in_second_round(level: Level = :hard) -> Seat {
+  var seat = Seat.against(:computer(level), seed: 21)
+  _ = seat.play(only(0, :color(:red)))
+  expect seat.press("\rn").contains("Round 2")
   seat
 }
 

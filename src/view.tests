@@ -2,8 +2,9 @@ import ./app { opponents }
 import ./catalog { Move, after_move, legal_moves }
 import ./computer { Level }
 import ./goods { Filter, Mode, all_tags }
+import ./samples { hide, only }
 import ./screens { expect_preview, expect_tag_counts, goods_marked, listing }
-import ./seat { Seat, down, right, shift_tab, up }
+import ./seat { Seat, down, escape, right, shift_tab, up }
 import ./shop { department_title }
 import ./solver { Solver }
 
@@ -178,6 +179,60 @@ test "the computer takes each of its turns by itself, and never the person's" {
   }
 
   expect seat.game().duel.round.turns.size >= 4
+}
+
+test "the computer answers in the department that was played in, and not one that was previewed" {
+  var seat = Seat.in_second_round()
+  expect seat.press("\t").contains("Garden, only red")
+  picked = seat.play(hide(0, :purpose(:storage)))
+  expect picked.contains("Head Buyer picks only tin")
+  expect picked.contains("Kitchen, only tin: keeps 1, removes 8")
+  _ = seat.press(escape)
+  expect seat.press("\r") == picked
+}
+
+test "the same shelf stays on the screen until its department is finished" {
+  var seat = Seat.in_second_round()
+  expect seat.play(hide(1, :color(:green))).contains("Garden, hide tin: keeps 9, removes 1")
+  screen = seat.wait(2s)
+  expect screen.contains("Your move") and seat.highlighted().contains("Garden: 9 goods")
+
+  picked = seat.play(only(1, :purpose(:storage)))
+  expect picked.contains("Garden: done")
+  expect picked.contains("Kitchen, hide large: keeps 11, removes 5")
+}
+
+test "the computer follows the latest move, and not an earlier one" {
+  var seat = Seat.in_second_round()
+  expect seat.play(hide(0, :color(:red))).contains("Kitchen, hide tin: keeps 11, removes 2")
+  _ = seat.wait(2s)
+  expect seat.play(hide(1, :scale(:large))).contains("Garden, hide tin: keeps 10, removes 2")
+}
+
+test "the easier opponents answer in the same department too" {
+  var seat = Seat.in_second_round(each(Level.easy, Level.medium))
+  department: Size = each(0, 1)
+  screen = seat.play(hide(department, :color(:red)))
+  catalog = seat.game().duel.round.catalog
+  expect seat.cursor().department == department and legal_moves(catalog).has(seat.cursor())
+  expect_preview(screen, catalog, seat.cursor())
+}
+
+test "the Head Buyer leaves a department just when all of its winning moves are elsewhere" {
+  start = Seat.in_second_round()
+  catalog = start.game().duel.round.catalog
+  var solver = Solver.new(), departures = 0
+  for move in legal_moves(catalog).filter(move => move.filter.mode is :only) {
+    var seat = copy start
+    _ = seat.play(move)
+    wins = solver.winning_moves(after_move(catalog, move))
+    can_stay = wins.is_empty() or wins.any(win => win.department == move.department)
+    expect wins.is_empty() or wins.has(seat.cursor())
+    expect (seat.cursor().department == move.department) == can_stay
+    if not can_stay { departures += 1 }
+  }
+
+  expect departures > 0
 }
 
 test "the loser opens the next round between friends" {
