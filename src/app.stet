@@ -94,7 +94,8 @@ pub fn App.start_practice(edit self) {
   game = @game else return
   review = game.review else return
   turn = review.previewed_turn(game.duel.round)
-  @practice = Practice.new(game.opponent, turn, @practice_rng.next())
+  lead_in = game.duel.round.turns.get(review.turn - 1)?.move
+  @practice = Practice.new(game.opponent, lead_in, turn, @practice_rng.next())
 }
 
 pub fn App.leave_practice(edit self) { @practice = none }

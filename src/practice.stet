@@ -13,6 +13,8 @@ pub type Hint = wins(move: Move, count: Size) | no_win
 
 pub type Practice {
   pub readonly opponent: Opponent,
+  // The review's move before the one that the practice started from, unless that was the first.
+  pub readonly lead_in: Move?,
   // This has just the moves that were played in the practice.
   pub readonly round: Round,
   // The move that's being previewed, as in a match.
@@ -35,7 +37,8 @@ pub type Practice {
 
   // The computer plays as its level promises, just as it does in a match.
   claim if @opponent is :computer(level) and @round.to_move is :two and not @round.is_over() {
-    suits(level, @round.catalog, @cursor) and holds_out(level, @round.catalog, none, @cursor)
+    suits(level, @round.catalog, @cursor)
+      and holds_out(level, @round.catalog, latest_department(@lead_in, @round), @cursor)
   }
 
   // So the hardest opponent keeps any win that it has.
@@ -45,14 +48,14 @@ pub type Practice {
         is_winning(@round.catalog, @cursor)
       }
 
-  claim every method { @opponent == old @opponent }
+  claim every method { @opponent == old @opponent and @lead_in == old @lead_in }
 
 // Starts just before this turn's move, which is where a person finds the cursor.
-pub fn Practice.new(opponent: Opponent, turn: Turn, seed: u64) -> Practice {
+pub fn Practice.new(opponent: Opponent, lead_in: Move?, turn: Turn, seed: u64) -> Practice {
   require turn.move.department < turn.before.size
-  claim result.opponent == opponent and result.starts_before(turn)
+  claim result.opponent == opponent and result.lead_in == lead_in and result.starts_before(turn)
 
-  begin_turn(opponent, Round.new(turn.before, turn.player), turn.move, random.new(seed))
+  begin_turn(opponent, lead_in, Round.new(turn.before, turn.player), turn.move, random.new(seed))
 }
 
 pub spec fn Practice.starts_before(self, turn: Turn) -> Bool {
@@ -62,19 +65,30 @@ pub spec fn Practice.starts_before(self, turn: Turn) -> Bool {
     and (@cursor == turn.move or @opponent.is_computer(turn.player))
 }
 
+// Where the move that led to this position was played, in the practice or else in the review.
+fn latest_department(lead_in: Move?, round: Round) -> Size? {
+  round.last_department() else lead_in?.department
+}
+
 // Every new position comes through here. If the computer is to move, its pick replaces the cursor.
-fn begin_turn(opponent: Opponent, take round: Round, cursor: Move, take rng: Rng) -> Practice {
+fn begin_turn(
+  opponent: Opponent,
+  lead_in: Move?,
+  take round: Round,
+  cursor: Move,
+  take rng: Rng,
+) -> Practice {
   require cursor.department < round.catalog.size
 
   pick: Move? = if opponent is :computer(level) and round.to_move is :two {
-    choose_move(level, round.catalog, none, edit rng)
+    choose_move(level, round.catalog, latest_department(lead_in, round), edit rng)
   } else {
     none
   }
 
   var solver = Solver.new()
   winning_moves = solver.winning_moves(round.catalog)
-  Practice { opponent, round, cursor: pick else cursor, winning_moves, rng }
+  Practice { opponent, lead_in, round, cursor: pick else cursor, winning_moves, rng }
 }
 
 pub fn Practice.is_persons_turn(self) -> Bool {
@@ -140,7 +154,7 @@ pub fn Practice.play_cursor(edit self) {
   }
 
   var round = @round
-  if round.play(@cursor) { self = begin_turn(@opponent, round, @cursor, @rng) }
+  if round.play(@cursor) { self = begin_turn(@opponent, @lead_in, round, @cursor, @rng) }
 }
 
 // Takes back the last move that a person made, with any reply to it.
@@ -166,5 +180,5 @@ pub fn Practice.take_back(edit self) {
   at = @round.turns.find_last_where(turn => not @opponent.is_computer(turn.player)) else return
   var round = @round
   round.rewind(at)
-  self = begin_turn(@opponent, round, @round.turns[at].move, @rng)
+  self = begin_turn(@opponent, @lead_in, round, @round.turns[at].move, @rng)
 }

@@ -7,7 +7,7 @@ import ./samples { SmallCatalog, as_catalog, hide, only, square, three }
 const only_red = only(0, :color(:red))
 
 fn started(opponent: Opponent, player: Player, catalog: Catalog, seed: u64 = 1) -> Practice {
-  Practice.new(opponent, Turn { player, before: catalog, move: only_red }, seed)
+  Practice.new(opponent, none, Turn { player, before: catalog, move: only_red }, seed)
 }
 
 test "a person starts with the cursor on the given move, and nothing played" {
@@ -30,6 +30,18 @@ test "the computer picks afresh, and can't be steered" {
   }
 
   expect picks.size > 1
+}
+
+test "the computer opens in the lead-in's department, and then follows the person" (seed: u64) {
+  first: Size = each(1, 2)
+  turn = Turn { player: :two, before: [square, three, three, square], move: only_red }
+  var practice = Practice.new(:computer(:easy), only(first, :scale(:small)), turn, seed)
+  expect practice.cursor.department == first
+
+  practice.play_cursor()
+  practice.cursor = only(3, :color(:red))
+  practice.play_cursor()
+  expect practice.cursor.department == 3
 }
 
 test "the hardest opponent takes a win that it's given" (seed: u64) {

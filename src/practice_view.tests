@@ -231,6 +231,43 @@ test "hints change department and mode" {
   expect previews.contains("Garden, only small: keeps 9")
 }
 
+// The person played in the Kitchen and then in the Garden, and the review is at move 4 of 4.
+fn after_losing_second_round() -> Seat {
+  var seat = Seat.in_second_round()
+  _ = seat.play(hide(0, :purpose(:storage)))
+  _ = seat.wait(2s)
+  expect seat.play(hide(1, :color(:red))).contains("Garden, only tin: ")
+  expect seat.wait(2s).contains("Head Buyer won the round!")
+  seat
+}
+
+test "the computer opens a practice in the department of the person's move before" {
+  var seat = after_losing_second_round()
+  expect seat.press("{up}{up}").contains("Move 2 of 4")
+
+  // Previewing an alternative in another department makes no difference.
+  if each(false, true) { expect seat.press(right).contains("in Garden wins") }
+  for _ in 0..6 {
+    screen = seat.press("p")
+    expect screen.contains("Head Buyer picks only tin") and screen.contains("Kitchen, only tin: ")
+    _ = seat.press("p")
+  }
+}
+
+test "hints cover every department, and after u the computer answers the move that's played next" {
+  var seat = after_losing_second_round()
+  _ = seat.press("{up.repeat(3)}p")
+  previews = seat.press("?") + seat.press("?")
+  expect previews.contains("Kitchen, hide large: ") and previews.contains("Garden, only small: ")
+
+  screen = seat.play(hide(1, :color(:green)))
+  expect screen.contains("Head Buyer picks hide tin") and screen.contains("Garden, hide tin: ")
+  _ = seat.wait(each(0s, 2s))
+  _ = seat.press("u")
+  again = seat.play(hide(0, :color(:red)))
+  expect again.contains("Head Buyer picks hide tin") and again.contains("Kitchen, hide tin: ")
+}
+
 // Practices the round from its first move, and plays each hint that's given. The opener can always
 // force a win, so that has to win, whatever the other player does.
 fn expect_hints_to_win(edit seat: Seat) {
