@@ -91,6 +91,11 @@ pub fn App.start_practice(edit self) {
       and practice.starts_before(review.previewed_turn(game.duel.round))
   }
 
+  // The move to answer is the one that was really played before it.
+  claim if @game is some(game) and game.review is some(review) and review.turn > 0 {
+    @practice is some(practice) and practice.lead_in == game.duel.round.turns[review.turn - 1].move
+  }
+
   game = @game else return
   review = game.review else return
   turn = review.previewed_turn(game.duel.round)

@@ -39,6 +39,13 @@ pub spec fn suits(level: Level, catalog: [[Good]], move: Move) -> Bool {
       or not (plays_perfectly(level, catalog) and can_force_win(catalog)))
 }
 
+// The move is in the preferred department, unless no move there suits the level.
+pub spec fn stays(level: Level, catalog: [[Good]], preferred: Size?, move: Move) -> Bool {
+  move.department == preferred or not any other: Move {
+    other.department == preferred and suits(level, catalog, other)
+  }
+}
+
 // The share of the legal replies to a move that would win.
 spec fn share_after(catalog: Catalog, move: Move) -> Share {
   replies = legal_moves(after_move(catalog, move))
@@ -78,6 +85,20 @@ pub fn choose_move(level: Level, catalog: Catalog, preferred: Size?, edit rng: R
     suits(level, catalog, move) and holds_out(level, catalog, preferred, move)
   }
 
+  claim if result is some(move) { stays(level, catalog, preferred, move) }
+
+  // Nobody is taken away from a department for nothing. Any legal move there would give away a win
+  // or lose at once, and the easiest opponent leaves only a department that has none.
+  claim if result is some(move) and move.department != preferred {
+    every other: Move {
+      if other.department == preferred and allows(catalog, other) {
+        level is not :easy
+          and ((is_winning(catalog, move) and not is_winning(catalog, other))
+            or (is_safe(catalog, move) and not is_safe(catalog, other)))
+      }
+    }
+  }
+
   // The hardest opponent never gives away a won position.
   claim if level is :hard and can_force_win(catalog) {
     result is some(move) and is_winning(catalog, move)
@@ -91,6 +112,7 @@ fn candidates(level: Level, catalog: Catalog, preferred: Size?) -> List<Move> {
   claim result.is_empty() == not any move: Move { allows(catalog, move) }
   claim every move in result { suits(level, catalog, move) }
   claim every move in result { holds_out(level, catalog, preferred, move) }
+  claim every move in result { stays(level, catalog, preferred, move) }
 
   moves = legal_moves(catalog)
   endings = moves.filter(move => ends_round(catalog, move))
@@ -154,6 +176,15 @@ fn best_moves(catalog: Catalog, preferred: Size?) -> List<Move> {
 
   claim if not can_force_win(catalog) {
     every move in result { is_stubborn(catalog, preferred, move) }
+  }
+
+  // They're elsewhere only if each careful move in the preferred department gives a win away.
+  claim every move in result {
+    move.department == preferred or every other: Move {
+      if other.department == preferred and is_careful(catalog, other) {
+        can_force_win(catalog) and not is_winning(catalog, other)
+      }
+    }
   }
 
   var solver = Solver.new()

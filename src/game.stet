@@ -1,7 +1,7 @@
 // A match at the keyboard: the filter under the cursor, and what the players can do with it.
 import random { Rng }
 import ./catalog { Move, allows }
-import ./computer { Level, choose_move, holds_out, suits }
+import ./computer { Level, choose_move, holds_out, stays, suits }
 import ./cursor { Steering, steered }
 import ./duel { Duel }
 import ./goods { Filter }
@@ -60,6 +60,12 @@ pub type Game {
   claim @opponent is :friend or @duel.round.opener() is :one
   claim if @opponent is :computer(level) and @duel.round.to_move is :two and @review is none {
     suits(level, @duel.round.catalog, @cursor)
+  }
+
+  // It answers in the department of the person's latest move, if any move there suits its level.
+  claim if @opponent is :computer(level) and @duel.round.to_move is :two and @review is none {
+    @duel.round.turns.last() is some(latest)
+      and stays(level, @duel.round.catalog, latest.move.department, @cursor)
   }
 
   // The preview is always of a department that this round has.

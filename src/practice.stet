@@ -2,7 +2,7 @@
 // no part of the match.
 import random { Rng }
 import ./catalog { Move, allows, narrowed }
-import ./computer { choose_move, holds_out, suits }
+import ./computer { choose_move, holds_out, stays, suits }
 import ./cursor { Steering, steered }
 import ./game { Opponent }
 import ./round { Player, Round, Turn }
@@ -47,6 +47,14 @@ pub type Practice {
       and can_force_win(@round.catalog) {
         is_winning(@round.catalog, @cursor)
       }
+
+  // It answers in the department of the latest move, which at first is the review's.
+  claim if @opponent is :computer(level) and @round.to_move is :two and not @round.is_over() {
+    match @round.turns.last() {
+      some(latest) => stays(level, @round.catalog, latest.move.department, @cursor)
+      none => stays(level, @round.catalog, @lead_in?.department, @cursor)
+    }
+  }
 
   claim every method { @opponent == old @opponent and @lead_in == old @lead_in }
 
