@@ -177,6 +177,11 @@ fn departments(level: Level, catalog: Catalog, preferred: Size?) -> List<Size> {
   Set.of(candidates(level, catalog, preferred).map(move => move.department)).keys()
 }
 
+test "with one department, the preference changes no choice" (level: Level, shelves: SmallCatalog) {
+  catalog = as_catalog(shelves).first_items(1).map(shelf => copy shelf)
+  expect candidates(level, catalog, 0) == candidates(level, catalog, none)
+}
+
 test "every level leaves a finished department, and then chooses as if it preferred none" {
   (level, catalog): (Level, Catalog) = (each(Level.all), [[red_tin], square, each(three, square)])
   expect candidates(level, catalog, 0) == candidates(level, catalog, none)
