@@ -29,6 +29,16 @@ A practice is played like a round, but it counts for nothing, and its top line s
 
 Esc goes to the menu, where Resume brings the match or the practice back as it was. q quits. While a match is unfinished, quitting or starting another asks first, but Ctrl-C always ends the program at once.
 
+The computer answers in the department of your latest move, so that the same shelf stays on the screen, and varies its play among the replies that it has there. It goes elsewhere only when it has to:
+
+| Opponent | Leaves your department when |
+|-|-|
+| Window Shopper | no filter is left there |
+| Bargain Hunter | none is left, or it can avoid losing on your next move only elsewhere, or the shop has 10 goods or fewer and all of its winning moves are elsewhere |
+| Head Buyer | none is left, or it can avoid losing on your next move only elsewhere, or all of its winning moves are elsewhere |
+
+The same goes for a practice. If the computer opens one, it answers your move just before that one in the review.
+
 In a preview, ● marks a good that stays and × one that goes, and `tin 10→4` says that 4 of the 10 tin goods would be left.
 
 ## What's proved
@@ -48,7 +58,8 @@ In a preview, ● marks a good that stays and × one that goes, and `tin 10→4`
 - Solving a catalog, choosing the computer's move and reviewing a round always finish.
 - Every opponent finds a legal move if there is one, and ends the round when it can. The Bargain Hunter and the Head Buyer avoid losing on the next move whenever that can be avoided.
 - The Head Buyer never gives away a won position, whatever keys are pressed during its turn. Nor does the Bargain Hunter, once the shop has 10 goods or fewer.
-- In a lost position, the Head Buyer's choice leaves the smallest share of winning replies, among the moves that don't lose at once if there are any. Each legal filter counts as one reply.
+- Every opponent answers in the department of the person's latest move, if those rules allow it any move there. If it leaves one that has legal filters, each of them would have given away a win or lost at once, where its own move doesn't. The Window Shopper never leaves such a department.
+- In a lost position, the Head Buyer's choice leaves the smallest share of winning replies, among the moves that don't lose at once if there are any. When it stays in the person's department, just the moves there are compared. Each legal filter counts as one reply.
 
 **The review**
 - There's a review exactly when a round is over, and it's of that round.
@@ -61,7 +72,7 @@ In a preview, ● marks a good that stays and × one that goes, and `tin 10→4`
 - The menu and the questions change nothing in a practice, except that starting a new match drops it.
 - On a person's turn there's always a hint to be had, and it plays nothing. A hinted move is the one under the cursor, it wins against any play, and the count of winning moves is right. A hint says that none wins only when none does, and then leaves the cursor.
 - The player who's worked out for the top line can force a win from the position on the board. There's nobody just when the practice is over.
-- Playing a move leaves just what its filter keeps, and an illegal one changes nothing. Each opponent picks its moves by the same rules as in a match.
+- Playing a move leaves just what its filter keeps, and an illegal one changes nothing. Each opponent picks its moves by the same rules as in a match. If it opens the practice, the move that it answers is the one before in the review.
 - Taking back restores the position before the last move that a person made, with the cursor on that move. With no such move, it changes nothing.
 
 **The screen**
@@ -81,6 +92,7 @@ The solver checks each deal, and the shop deals again until the player who opens
 - That a practice's screen shows the hint, the winner and the name for the top line that were worked out, and lists all of its keys. That hints go round all the winning moves, and when their message goes.
 - That Ctrl-C ends the program during a question, and that the mouse is left to the terminal.
 - The rounds' sizes, that a department's goods all differ, and that each tag starts on at least two of them.
+- That preferring a department changes none of the computer's choices when there's only one, or when that one is finished.
 - That the easier opponents do make mistakes, and that each opponent varies its play among the moves that its rules allow.
 - That dealing finishes, and that the game is quick. The slowest key that was measured took about 0.15 s.
 
