@@ -42,6 +42,8 @@ The same goes for a practice. If the computer opens one, it answers your move ju
 In a preview, ● marks a good that stays and × one that goes, and `tin 10→4` says that 4 of the 10 tin goods would be left.
 
 ## What's proved
+The proofs cover what the game works out. How that's put on the screen, and which key does what, are only tested, except where a line below says more. No proof rules out a panic.
+
 **The rules**
 - "Only red" keeps just the red goods and "hide red" just the others, and so for every tag.
 - A filter can be played exactly when it removes a good and keeps one, and the reason for refusing one is right. Playing it passes the turn, and a player loses exactly when they're to move and no department has such a filter.
@@ -58,29 +60,30 @@ In a preview, ● marks a good that stays and × one that goes, and `tin 10→4`
 - Solving a catalog, choosing the computer's move and reviewing a round always finish.
 - Every opponent finds a legal move if there is one, and ends the round when it can. The Bargain Hunter and the Head Buyer avoid losing on the next move whenever that can be avoided.
 - The Head Buyer never gives away a won position, whatever keys are pressed during its turn. Nor does the Bargain Hunter, once the shop has 10 goods or fewer.
-- Every opponent answers in the department of the person's latest move, if those rules allow it any move there. If it leaves one that has legal filters, each of them would have given away a win or lost at once, where its own move doesn't. The Window Shopper never leaves such a department.
-- In a lost position, the Head Buyer's choice leaves the smallest share of winning replies, among the moves that don't lose at once if there are any. When it stays in the person's department, just the moves there are compared. Each legal filter counts as one reply.
+- Every opponent answers in the department of your latest move, if the rules above allow it any move there. While that department has a legal filter, the Window Shopper never leaves it, and the other two leave only to keep a win or to avoid losing on your next move.
+- When the Head Buyer can't force a win, it makes yours hard to find. Of the moves that the rules above allow it, it picks one after which the smallest share of your legal filters would win.
 
 **The review**
 - There's a review exactly when a round is over, and it's of that round.
 - The move that it blames is the loser's last from a won position. They could force a win before it, and the winner could on every turn after it. It blames none only if the loser never had a win. Going back to the losing move always lands on it.
-- Its verdict on each move is right, and the alternatives that it offers are exactly the other moves that would have won.
+- Its verdict on each move is right, and its alternatives are exactly the other moves that would have won. That ← and → reach every one of them is only tested.
 
 **Practice**
 - It starts just before the move being browsed, with the same opponent and the same player to move. A person's cursor is on the move that the review was previewing. There's never a practice during a real round.
 - Nothing in a practice changes the match, finished or not: its score, its review, the computer's choices or the catalogs to come, even those of later matches.
 - The menu and the questions change nothing in a practice, except that starting a new match drops it.
 - On a person's turn there's always a hint to be had, and it plays nothing. A hinted move is the one under the cursor, it wins against any play, and the count of winning moves is right. A hint says that none wins only when none does, and then leaves the cursor.
-- The player who's worked out for the top line can force a win from the position on the board. There's nobody just when the practice is over.
+- The player that the game picks for the top line really can force a win from the position on the board. It picks one until the practice is over, and then nobody.
 - Playing a move leaves just what its filter keeps, and an illegal one changes nothing. Each opponent picks its moves by the same rules as in a match. If it opens the practice, the move that it answers is the one before in the review.
 - Taking back restores the position before the last move that a person made, with the cursor on that move. With no such move, it changes nothing.
 
 **The screen**
-- During a round, the goods that are handed over to be drawn are those that the move under the cursor keeps and removes, in its own department.
-- In a review they're those of the turn being browsed, under the move that was played, or under another that would have won if an alternative is chosen.
-- In a practice they're those of the move under the cursor, or of the last move once it's over.
+- A preview is drawn from exactly the goods that its move keeps and removes, in that move's department.
+- A round's screen previews the move under the cursor.
+- A review's screen previews the move being browsed, or the winning alternative that you chose, on the goods as they were at that turn.
+- A practice's screen previews the move under the cursor, or the last move once the practice is over.
 
-The screen's proofs stop there, before any text is laid out. None of the proofs rules out a panic.
+That the right one of those screens is showing, and that all of the goods appear on it, are only tested.
 
 ## What's checked at run time
 The solver checks each deal, and the shop deals again until the player who opens can force a win. It's proved that every round starts from such a deal.
