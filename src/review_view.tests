@@ -3,6 +3,7 @@ import ./app { opponents }
 import ./catalog { Move, after_move, legal_moves }
 import ./review { losing_turn }
 import ./round { Round }
+import ./samples { hide, only }
 import ./screens { expect_preview, goods_marked, listing }
 import ./seat { Seat, down, left, right, up }
 import ./shop { department_title, filter_name }
@@ -170,4 +171,54 @@ test "the move that won the round isn't offered instead of itself" {
   for _ in legal_moves(last.before) {
     expect not seat.press(right).contains("Instead, {move_name(last.move)} wins")
   }
+}
+
+test "the review counts a winning move that was played, as a hint does" {
+  var seat = Seat.against(:friend, seed: 21)
+  _ = seat.play(hide(0, :scale(:medium)))
+  ending = seat.play(only(0, :color(:blue)))
+  expect seat.press(right).contains("Instead, only clay in Kitchen wins (2 moves would).")
+  expect seat.press(right) == ending
+  expect ending.contains("Kitchen, only blue: keeps") and not ending.contains("Instead")
+  expect seat.press("p?").contains("Hint: only clay in Kitchen wins (2 moves would).")
+}
+
+test "a winning move that was played is counted, but isn't among the alternatives" {
+  var seat = Seat.after_first_round()
+  expect seat.press(right).contains("Instead, only large in Kitchen wins (8 moves would).")
+
+  played = seat.press("{up}{up}")
+  for tag in ["gold", "clay", "large", "play", "display"] {
+    expect seat.press(right).contains("Instead, hide {tag} in Kitchen wins (6 moves would).")
+  }
+
+  expect seat.press(right) == played and played.contains("Kitchen, hide red: keeps")
+}
+
+// Player 1 has missed a win, Player 2 has handed it back, and Player 1 has taken it.
+fn after_two_slips() -> Seat {
+  var seat = Seat.against(:friend, seed: 21)
+  for move in [only(0, :scale(:medium)), only(0, :color(:red)), only(0, :material(:glass))] {
+    _ = seat.play(move)
+  }
+
+  seat
+}
+
+test "a move that was played and didn't win isn't counted" {
+  var seat = after_two_slips()
+  expect seat.press("b{right}").contains("Instead, only glass in Kitchen wins (1 move would).")
+  expect seat.press("{up}{right}").contains("Instead, hide red in Kitchen wins (6 moves would).")
+}
+
+test "the review counts the winning moves of every department, and the computer's too" {
+  var seat = Seat.in_second_round()
+  expect seat.play(hide(0, :purpose(:storage))).contains("picks only tin")
+  expect seat.wait(2s).contains("Head Buyer played only tin in Kitchen")
+  expect seat.play(hide(1, :color(:red))).contains("picks only tin")
+  expect seat.wait(2s).contains("Head Buyer won the round!")
+
+  expect seat.press(right).contains("Instead, hide tin in Garden wins (2 moves would).")
+  expect seat.press("{up}{up}{right}")
+    .contains("Instead, hide blue in Garden wins (10 moves would).")
 }
