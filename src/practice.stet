@@ -6,7 +6,7 @@ import ./computer { choose_move, holds_out, stays, suits }
 import ./cursor { Steering, steered }
 import ./game { Opponent }
 import ./round { Player, Round, Turn }
-import ./solver { Solver, can_force_win, is_winning }
+import ./solver { Solver, can_force_win, count_of_wins, is_winning }
 
 // A move that wins and how many would, or else that none does.
 pub type Hint = wins(move: Move, count: Size) | no_win
@@ -28,11 +28,12 @@ pub type Practice {
   claim @cursor.department < @round.catalog.size
   claim every move: Move { @winning_moves.has(move) == is_winning(@round.catalog, move) }
   claim @winning_moves.all_distinct(move => move)
+  claim @winning_moves.size == count_of_wins(@round.catalog)
 
   // A hint never lies, and a hinted move is the one that's being previewed.
   claim if @hint is some(:no_win) { not can_force_win(@round.catalog) }
   claim if @hint is some(:wins(move, count)) {
-    is_winning(@round.catalog, move) and move == @cursor and count == @winning_moves.size
+    is_winning(@round.catalog, move) and move == @cursor and count == count_of_wins(@round.catalog)
   }
 
   // The computer plays as its level promises, just as it does in a match.

@@ -4,8 +4,8 @@ import extra/tui { Run }
 import ./board { good_news, player_style, preview_panel, strong, turn_board }
 import ./catalog { Catalog, Move }
 import ./controls { match_hints }
-import ./practice { Hint, Practice }
-import ./shop { move_name }
+import ./practice { Practice }
+import ./shop { win_wording }
 import ./turn_view { is_pause_over, pressed_steering, turn_line }
 
 // The board shows the move that Enter would play, or the last one once the practice is over.
@@ -28,8 +28,7 @@ pub fn practice_screen(practice: Practice, round_number: Int) {
     ui.label(" {practice.opponent.name_of(winner)} won the practice!", style: player_style(winner))
   } else {
     turn_board(practice.round.catalog, practice.cursor)
-    message = practice.hint.map(hint => wording(hint))
-    turn_line(practice.opponent, practice.round, practice.cursor, message)
+    turn_line(practice.opponent, practice.round, practice.cursor, hint_message(practice))
   }
 }
 
@@ -44,10 +43,10 @@ fn top_line(practice: Practice, round_number: Int) {
   })
 }
 
-fn wording(hint: Hint) -> Run {
-  match hint {
+fn hint_message(practice: Practice) -> Run? {
+  match try practice.hint {
     :wins(move, count) => Run {
-      text: "Hint: {move_name(move)} wins ({count.with_noun("move", "moves")} would).",
+      text: "Hint: {win_wording(practice.round.catalog, move, count)}.",
       style: good_news,
     }
     :no_win => Run { text: "No move wins from here.", style: strong }

@@ -6,7 +6,7 @@ import ./catalog { Catalog, Move }
 import ./controls { is_pressed_toward, match_hints }
 import ./game { Game }
 import ./review { Review, Verdict }
-import ./shop { move_name }
+import ./shop { move_name, win_wording }
 import ./solver { is_winning }
 
 // The list takes the place of the filter grid, and is as tall.
@@ -68,9 +68,12 @@ fn turn_row(game: Game, review: Review, at: Size) {
 
 // Says who won and why, or else which alternative is being previewed.
 fn result_line(game: Game, review: Review) {
+  proved require review.describes(game.duel.round)
+
   if review.alternative_move() is some(move) {
-    choices = review.notes[review.turn].alternatives.size.with_noun("move", "moves")
-    return ui.label(" Instead, {move_name(move)} wins ({choices} would).", style: good_news)
+    catalog = game.duel.round.turns[review.turn].before
+    count = review.notes[review.turn].alternatives.size
+    return ui.label(" Instead, {win_wording(catalog, move, count)}.", style: good_news)
   }
 
   winner = game.duel.round.winner() else panic("only a finished round is reviewed")

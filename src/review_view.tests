@@ -73,13 +73,15 @@ fn fair_remarks(round: Round, edit solver: Solver) -> List<Text> {
   remarks
 }
 
-// Goes once around the other moves that would have won on the turn that's showing.
+// Goes once around the other moves that would have won on the turn that's showing. Each comes with
+// the count of all that win there.
 fn expect_alternatives(edit seat: Seat, at: Size, edit solver: Solver) {
   turn = seat.game().duel.round.turns[at]
-  others = legal_moves(turn.before).filter(move => move != turn.move)
-  winning = others.filter(move => not solver.is_won(after_move(turn.before, move)))
-  expect seat.press("").contains("←→ wins") == not winning.is_empty()
-  for move in winning {
+  winning =
+    legal_moves(turn.before).filter(move => not solver.is_won(after_move(turn.before, move)))
+  others = winning.filter(move => move != turn.move)
+  expect seat.press("").contains("←→ wins") == not others.is_empty()
+  for move in others {
     screen = seat.press(right)
     expect screen.contains("Instead, {move_name(move)} wins ({winning.size} move")
     expect_preview(screen, turn.before, move)
@@ -88,6 +90,21 @@ fn expect_alternatives(edit seat: Seat, at: Size, edit solver: Solver) {
   screen = seat.press(right)
   expect not screen.contains("Instead")
   expect_preview(screen, turn.before, turn.move)
+}
+
+// A practice from the turn that's showing gives the same count in its hint as the review does.
+fn expect_same_count_in_hint(edit seat: Seat) {
+  review = seat.press(right)
+  hint = seat.press("p?")
+  if review.contains("Instead") and not hint.contains(" picks ") {
+    expect count_shown(hint) == count_shown(review)
+  }
+
+  _ = seat.press("p{left}")
+}
+
+fn count_shown(screen: Str) -> Int {
+  screen.cut_text(" wins (").1?.cut(' ').0.to_int() else panic("there's no count in {screen}")
 }
 
 // Browses a finished round from its last move to its first, and then to the one that lost it.
@@ -115,6 +132,7 @@ fn expect_review(edit seat: Seat) {
     expect seat.highlighted().contains("{department_title(turn.move.department)}: {stock} goods")
     expect_preview(screen, turn.before, turn.move)
     expect_alternatives(edit seat, at, edit solver)
+    expect_same_count_in_hint(edit seat)
     _ = seat.press(up)
   }
 

@@ -23,6 +23,11 @@ pub spec fn is_winning(catalog: [[Good]], move: Move) -> Bool {
   allows(catalog, move) and not can_force_win(narrowed(catalog, move))
 }
 
+// How many different moves would win, in all departments.
+pub spec fn count_of_wins(catalog: Catalog) -> Int {
+  legal_moves(catalog).count(move => is_winning(catalog, move))
+}
+
 // Remembers the shelves that it has solved.
 pub type Solver { known: Map<List<Good>, u64> }
   claim every shelf, value in @known { value == nim_value(shelf) }
@@ -48,6 +53,7 @@ pub fn Solver.is_won(edit self, catalog: Catalog) -> Bool {
 pub fn Solver.winning_moves(edit self, catalog: Catalog) -> List<Move> {
   claim every move: Move { result.has(move) == is_winning(catalog, move) }
   claim result == legal_moves(catalog).filter(move => is_winning(catalog, move))
+  claim result.size == count_of_wins(catalog)
 
   moves = legal_moves(catalog)
   var winning = List<Move>()
