@@ -15,6 +15,7 @@
 9. Nothing that I do in a practice changes the match: not its score, its review, its later catalogs or the computer's later choices.
 10. The help never lies. A hinted move wins against any play, I'm told that none wins only when none does, and the player named on the top line really can force a win.
 11. The computer doesn't leave the department that I just played in without need. Keeping rule 4 is a need.
+12. Wherever I'm told how many moves would win, that's how many do, in all departments and including one that was played. So the review and a hint agree on one position.
 
 ## Other rules
 - A filter is "only red" or "hide red", for any one color, material, size or use.

@@ -67,6 +67,7 @@ The proofs cover what the game works out. How that's put on the screen, and whic
 - There's a review exactly when a round is over, and it's of that round.
 - The move that it blames is the loser's last from a won position. They could force a win before it, and the winner could on every turn after it. It blames none only if the loser never had a win. Going back to the losing move always lands on it.
 - Its verdict on each move is right, and its alternatives are exactly the other moves that would have won. That ← and → reach every one of them is only tested.
+- The number in "(2 moves would)" counts every winning move of the position, in all departments, including the one that was played. A hint gives the same number.
 
 **Practice**
 - It starts just before the move being browsed, with the same opponent and the same player to move. A person's cursor is on the move that the review was previewing. There's never a practice during a real round.
@@ -99,4 +100,4 @@ The solver checks each deal, and the shop deals again until the player who opens
 - That the easier opponents do make mistakes, and that each opponent varies its play among the moves that its rules allow.
 - That dealing finishes, and that the game is quick. The slowest key that was measured took about 0.15 s.
 
-The solver, the opponents, the review's verdicts and a practice's help are also compared with a slow search that shares none of their code.
+The solver, the opponents, the review's verdicts and counts, and a practice's help are also compared with a slow search that shares none of their code.

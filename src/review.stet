@@ -1,7 +1,7 @@
 // Looks back over a finished round.
 import ./catalog { Move, allows }
 import ./round { Round, Turn }
-import ./solver { Solver, can_force_win, is_winning }
+import ./solver { Solver, can_force_win, count_of_wins, is_winning }
 
 // Finds the move that lost a finished round, which is the last one that the loser made from a won
 // position. Returns none if they never had one.
@@ -58,9 +58,15 @@ pub spec fn is_decided_by(round: Round, blamed: Size?) -> Bool {
 // What a move did to its player's chances.
 pub type Verdict = kept_the_win | missed_a_win | lost_the_round | had_no_win
 
-pub data Note { verdict: Verdict, alternatives: List<Move> }
+pub data Note {
+  verdict: Verdict,
+  alternatives: List<Move>,
+  // Unlike the alternatives, this includes the move that was played, if it won.
+  win_count: Size,
+}
 
-// The note's verdict is true of the move played, and it lists just the others that would have won.
+// The note's verdict is true of the move played, it lists just the others that would have won, and
+// it counts all that would.
 spec fn is_true_of(note: Note, turn: Turn, is_blamed: Bool) -> Bool {
   (had_win, kept_win) = (can_force_win(turn.before), is_winning(turn.before, turn.move))
   is_fair = match note.verdict {
@@ -69,9 +75,12 @@ spec fn is_true_of(note: Note, turn: Turn, is_blamed: Bool) -> Bool {
     :had_no_win => not had_win
   }
 
-  is_fair and is_blamed == (note.verdict is :lost_the_round) and every move: Move {
-    note.alternatives.has(move) == (move != turn.move and is_winning(turn.before, move))
-  }
+  is_fair
+    and is_blamed == (note.verdict is :lost_the_round)
+    and note.win_count == count_of_wins(turn.before)
+    and every move: Move {
+      note.alternatives.has(move) == (move != turn.move and is_winning(turn.before, move))
+    }
 }
 
 // A note on each turn of a round, and the place that the players have browsed to.
@@ -122,7 +131,8 @@ pub fn Review.new(round: Round) -> Review {
       :missed_a_win
     }
 
-    note = Note { verdict, alternatives: winning_moves.filter(move => move != turn.move) }
+    alternatives = winning_moves.filter(move => move != turn.move)
+    note = Note { verdict, alternatives, win_count: winning_moves.size }
 
     // Judging this turn by itself spares the prover a long search.
     prove is_true_of(note, turn, at == lost_at)

@@ -1,6 +1,6 @@
 import ./catalog { Catalog, legal_moves }
 import ./goods { Color, Good }
-import ./plain_game { mover_wins }
+import ./plain_game { mover_wins, outcomes }
 import ./samples { SmallCatalog, as_catalog, hide, only, red_tin, red_wood, square, three }
 
 fn played(catalog: Catalog, moves: [Move]) -> Round {
@@ -78,4 +78,20 @@ test "the verdicts agree with a plain search" (shelves: SmallCatalog, choices: [
     expect (verdict is :kept_the_win) == not was_won[at + 1]
     expect (verdict is :lost_the_round) == (is_handed_over and is_last_mistake)
   }
+}
+
+test "the counts of winning moves agree with a plain search" (
+  shelves: SmallCatalog,
+  choices: [u8; 9],
+) {
+  var round = Round.new(as_catalog(shelves), :one), counts = List<Int>()
+  for choice in choices {
+    moves = legal_moves(round.catalog)
+    if moves.is_empty() { break }
+    counts.push(outcomes(round.catalog).count(next => not mover_wins(next)))
+    expect round.play(moves[choice % moves.size])
+  }
+
+  if counts.is_empty() { return }
+  expect Review.new(round).notes.map(note => Int(note.win_count)) == counts
 }

@@ -72,7 +72,7 @@ fn result_line(game: Game, review: Review) {
 
   if review.alternative_move() is some(move) {
     catalog = game.duel.round.turns[review.turn].before
-    count = review.notes[review.turn].alternatives.size
+    count = review.notes[review.turn].win_count
     return ui.label(" Instead, {win_wording(catalog, move, count)}.", style: good_news)
   }
 
