@@ -2,6 +2,7 @@
 
 ## Open questions about the spec
 - **When does the computer need to leave my department?** The ticket names only a finished one. Here it also leaves to keep a win, if it's playing perfectly, or to avoid losing on the next move, unless it's the Window Shopper. So a Head Buyer that's winning still leaves often, which rule 4 requires. The Bargain Hunter could be made to stay whenever there's a legal filter, but would be easier to beat. A better chance that I'll slip isn't counted as a need, so a Head Buyer that's losing stays.
+- **Should Esc wait longer, in case it begins a paste?** The mark that starts a paste begins with the same byte as Esc. If a slow link delays the rest of the mark by over 50 ms, that byte can't be told from the key, and so it opens the menu or takes a question away. The pasted text is still ignored, and the match is kept. A longer wait would make that rarer, but would slow every Esc.
 
 ## Rules that must always hold
 1. A filter can be played exactly when it removes at least one good and keeps at least one.
@@ -16,6 +17,7 @@
 10. The help never lies. A hinted move wins against any play, I'm told that none wins only when none does, and the player named on the top line really can force a win.
 11. The computer doesn't leave the department that I just played in without need. Keeping rule 4 is a need.
 12. Wherever I'm told how many moves would win, that's how many do, in all departments and including one that was played. So the review and a hint agree on one position.
+13. A paste never plays a move, answers a question or quits. A paste that's cut off can't be told from a slow one, so no wait and no key ends it.
 
 ## Other rules
 - A filter is "only red" or "hide red", for any one color, material, size or use.

@@ -27,7 +27,9 @@ A practice is played like a round, but it counts for nothing, and its top line s
 | u | take back your last move, with the computer's reply |
 | p | drop the practice, and go back to the review |
 
-Esc goes to the menu, where Resume brings the match or the practice back as it was. q quits. While a match is unfinished, quitting or starting another asks first, but Ctrl-C always ends the program at once.
+Esc goes to the menu, where Resume brings the match or the practice back as it was. q quits. While a match is unfinished, quitting or starting another asks first, but Ctrl-C ends the program without asking, except during a paste.
+
+In a terminal that marks pastes, as most do, pasted text is never taken for keys, not even Ctrl-C, until the paste ends. If one is cut off, every key is ignored: another whole paste frees the keyboard and keeps the match, and closing the terminal ends the program.
 
 The computer answers in the department of your latest move, so that the same shelf stays on the screen, and varies its play among the replies that it has there. It goes elsewhere only when it has to:
 
@@ -95,6 +97,7 @@ The solver checks each deal, and the shop deals again until the player who opens
 - That Resume and the questions show and work, that a finished match is kept too, and that the computer's pause starts again after them.
 - That a practice's screen shows the hint, the winner and the name for the top line that were worked out, and lists all of its keys. That hints go round all the winning moves, and when their message goes.
 - That Ctrl-C ends the program during a question, and that the mouse is left to the terminal.
+- That a paste changes nothing, however slow it is, and both ways out of one that's cut off.
 - The rounds' sizes, that a department's goods all differ, and that each tag starts on at least two of them.
 - That preferring a department changes none of the computer's choices when there's only one, or when that one is finished.
 - That the easier opponents do make mistakes, and that each opponent varies its play among the moves that its rules allow.

@@ -77,3 +77,57 @@ test "the terminal is never asked to report the mouse" {
     }
   }
 }
+
+const paste_start = "\x1b[200~"
+const paste_end = "\x1b[201~"
+const ctrl_c = "\x03"
+
+// All that's drawn while these inputs arrive, a second apart, and then a typed Ctrl-C.
+fn drawn_for(inputs: [Str]) -> Text {
+  Env.arguments = ["--seed", "21"]
+  Stdout.out.clear()
+  for at, input in inputs { Stdin.after(1s * (at + 1), input) }
+
+  last_key_at = 1s * (inputs.size + 1)
+  Stdin.after(last_key_at, ctrl_c)
+  start = Clock.monotonic()
+  expect main() == 130 and Terminal.mode is :normal
+  expect Clock.monotonic() - start >= last_key_at
+  Stdout.out.utf8_lossy()
+}
+
+test "the terminal is asked to mark what's pasted" {
+  run_as_written()
+  expect drawn_for([]).contains("\x1b[?2004h")
+}
+
+test "a paste changes nothing on any screen, and a Ctrl-C that's typed after it ends the program" {
+  run_as_written()
+  (keys, shown) = each(
+    ("j", "Window Shopper"),
+    ("\r", "Your move"),
+    ("jj\r\r", "Head Buyer picks"),
+    ("\rq", "and quit?"),
+    ("jj\r\r\r", "won the round!"),
+    ("jj\r\r\rbp", "can force a win"),
+  )
+
+  text = each("q\ry{ctrl_c}", "\r", "y", "n", "p?", "\x1b[B\x1b")
+  without_paste = drawn_for([keys, ""])
+  expect without_paste.contains(shown)
+  expect drawn_for([keys, "{paste_start}{text}{paste_end}"]) == without_paste
+}
+
+test "a slow paste isn't taken for keys, however long it pauses" {
+  run_as_written()
+  pause = List.filled(60, "")
+  inputs = ["\r", "{paste_start}abc"] + pause + ["q\ry{ctrl_c}", paste_end]
+  expect drawn_for(inputs) == drawn_for(["\r"])
+}
+
+test "a paste that's cut off takes even Ctrl-C, until a whole paste frees the keyboard" {
+  run_as_written()
+  cut_off = "{paste_start}abc{paste_end[..each(0..paste_end.size)]}"
+  drawn = drawn_for(["\r", cut_off, ctrl_c, "{paste_start}x{paste_end}", "q"])
+  expect drawn == drawn_for(["\r", "q"]) and drawn.contains("Abandon the match and quit? y/n")
+}
