@@ -4,7 +4,7 @@ import ./catalog { Move, after_move, legal_moves }
 import ./review { losing_turn }
 import ./round { Round }
 import ./samples { hide, only }
-import ./screens { expect_preview, goods_marked, listing }
+import ./screens { color_of, expect_preview, goods_marked, listing }
 import ./seat { Seat, down, left, right, up }
 import ./shop { department_title, filter_name }
 import ./solver { Solver }
@@ -73,6 +73,33 @@ fn fair_remarks(round: Round, edit solver: Solver) -> List<Text> {
   remarks
 }
 
+// The color that a remark should have, and whether it should be dim.
+fn look_of(remark: Str) -> (tui.Color, Bool) {
+  match remark {
+    "a winning move" => (:green, false)
+    "missed a win" => (:yellow, false)
+    "lost the round" => (:red, false)
+    "had no winning move" => (:usual, true)
+    else => panic("{remark} isn't a remark")
+  }
+}
+
+// Expects each move that's listed to have its player's color and its remark's, and the winner
+// theirs.
+fn expect_colors(edit seat: Seat, remarks: [Text]) {
+  (game, lines) = (seat.game(), seat.press("").lines().map(line => Text(line)))
+  turns = game.duel.round.turns
+  for at, turn in turns {
+    row = lines.find_where(line => line.contains(" {at + 1}. ")) else continue
+    expect seat.style_of(row, game.name_of(turn.player)).color == color_of(turn.player)
+    style = seat.style_of(row, remarks[at])
+    expect (style.color, style.dim) == look_of(remarks[at])
+  }
+
+  winner = turns[turns.size - 1].player
+  expect seat.style_of(22, "{game.name_of(winner)} won").color == color_of(winner)
+}
+
 // Goes once around the other moves that would have won on the turn that's showing. Each comes with
 // the count of all that win there.
 fn expect_alternatives(edit seat: Seat, at: Size, edit solver: Solver) {
@@ -131,6 +158,7 @@ fn expect_review(edit seat: Seat) {
     stock = turn.before[turn.move.department].size
     expect seat.highlighted().contains("{department_title(turn.move.department)}: {stock} goods")
     expect_preview(screen, turn.before, turn.move)
+    expect_colors(edit seat, remarks)
     expect_alternatives(edit seat, at, edit solver)
     expect_same_count_in_hint(edit seat)
     _ = seat.press(up)
@@ -239,4 +267,17 @@ test "the review counts the winning moves of every department, and the computer'
   expect seat.press(right).contains("Instead, hide tin in Garden wins (2 moves would).")
   expect seat.press("{up}{up}{right}")
     .contains("Instead, hide blue in Garden wins (10 moves would).")
+}
+
+test "the list's colors say who moved, and how well" {
+  var seat = after_two_slips()
+  expect seat.style_of(3, "Player 1").color == :cyan
+  expect seat.style_of(4, "Player 2").color == :magenta
+  expect seat.style_of(5, "Player 1").color == :cyan
+  expect seat.style_of(3, "missed a win").color == :yellow
+  expect seat.style_of(4, "lost the round").color == :red
+  expect seat.style_of(5, "a winning move").color == :green
+
+  seat = Seat.after_first_round()
+  expect seat.style_of(4, "had no winning move") == Style { dim: true }
 }

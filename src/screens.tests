@@ -1,8 +1,16 @@
 // Reads a screen's text as a player would.
+import extra/tui
 import ./catalog { Catalog, Move }
 import ./goods { Good, all_tags }
 import ./plain_game { words_of }
+import ./round { Player }
 import ./shop { article_name, department_title, filter_name, tag_name }
+
+// The color in which a player should be named.
+pub table color_of(player: Player) -> tui.Color {
+  :one => :cyan
+  :two => :magenta
+}
 
 // What a preview should say about each of these goods, sorted.
 pub fn listing(department: Size, shelf: [Good]) -> List<Text> {

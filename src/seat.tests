@@ -1,6 +1,6 @@
 // Plays the whole program by its keys, with no terminal.
 import extra/term_ui as ui
-import extra/tui { Frame }
+import extra/tui { Frame, Style }
 import ./app { App, opponents }
 import ./catalog { Move, legal_moves }
 import ./computer { Level }
@@ -72,6 +72,12 @@ pub fn Seat.wait(edit self, time: Duration) -> Text {
 
 // The text that's shown as selected.
 pub fn Seat.highlighted(edit self) -> Text { ui.highlighted_text(@render()) }
+
+// The style in which this text is written on this row of the screen.
+pub fn Seat.style_of(edit self, row: Size, text: Str) -> Style {
+  runs = @render().runs()[row]
+  runs.first_where(run => run.text.contains(text))?.style else panic("row {row} lacks {text}")
+}
 
 fn Seat.render(edit self) -> Frame {
   @session.render((edit provider) => with ui.View = edit provider { view.show(edit @app) })
