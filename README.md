@@ -43,6 +43,8 @@ The same goes for a practice. If the computer opens one, it answers your move ju
 
 In a preview, ● marks a good that stays and × one that goes, and `tin 10→4` says that 4 of the 10 tin goods would be left.
 
+The first player is cyan and the second magenta. In a review, "a winning move" is green, "missed a win" yellow, "lost the round" red, and "had no winning move" dim.
+
 ## What's proved
 The proofs cover what the game works out. How that's put on the screen, and which key does what, are only tested, except where a line below says more. No proof rules out a panic.
 
@@ -92,7 +94,7 @@ That the right one of those screens is showing, and that all of the goods appear
 The solver checks each deal, and the shop deals again until the player who opens can force a win. It's proved that every round starts from such a deal.
 
 ## What's only tested
-- What the screen really shows. The tests play whole matches by the keys at 80 by 24, and read the goods, the tag counts and the review's remarks and alternatives on each turn. They try every filter on the largest shelf, and expect all 24 goods to be listed. They check the ink of each color's name, but not the players' or the remarks' colors.
+- What the screen really shows. The tests play whole matches by the keys at 80 by 24, and read the goods, the tag counts and the review's remarks and alternatives on each turn. They try every filter on the largest shelf, and expect all 24 goods to be listed. They check the ink of each color's name, and the players' and the remarks' colors.
 - What each key does, the computer's two-second pause, a window that's too small, and `--seed`.
 - That Resume and the questions show and work, that a finished match is kept too, and that the computer's pause starts again after them.
 - That a practice's screen shows the hint, the winner and the name for the top line that were worked out, and lists all of its keys. That hints go round all the winning moves, and when their message goes.

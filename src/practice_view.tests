@@ -315,3 +315,18 @@ test "in every round, following the hints wins, and the screen has room for it a
 
   expect seat.game().duel.round.catalog.size == if opponent is :friend { 4 } else { 3 }
 }
+
+test "the top line, the prompt and the winner are in their players' colors" {
+  var seat = Seat.after_first_round()
+  _ = seat.press("{up}p")
+  expect seat.style_of(0, "Player 1 can force a win").color == :cyan
+  expect seat.style_of(22, "Player 2 to move").color == :magenta
+  _ = seat.press("\r?\r")
+  expect seat.style_of(22, "Player 1 won the practice!").color == :cyan
+
+  seat = Seat.after_losing()
+  _ = seat.press("bp\r")
+  expect seat.style_of(0, "Head Buyer can force a win").color == :magenta
+  _ = seat.wait(2s)
+  expect seat.style_of(22, "Head Buyer won the practice!").color == :magenta
+}

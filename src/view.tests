@@ -3,7 +3,7 @@ import ./catalog { Move, after_move, legal_moves }
 import ./computer { Level }
 import ./goods { Filter, Mode, all_tags }
 import ./samples { hide, only }
-import ./screens { expect_preview, expect_tag_counts, goods_marked, listing }
+import ./screens { color_of, expect_preview, expect_tag_counts, goods_marked, listing }
 import ./seat { Seat, down, escape, right, shift_tab, up }
 import ./shop { department_title }
 import ./solver { Solver }
@@ -274,5 +274,18 @@ test "whatever keys are pressed, the review is there just when the round is over
   for choice in choices {
     screen = seat.press(keys[choice % keys.size])
     expect screen.contains("↑↓ browse") == legal_moves(seat.game().duel.round.catalog).is_empty()
+  }
+}
+
+test "the score and each turn's prompt are in their players' colors" {
+  var seat = Seat.against(each(opponents), seed: 21)
+  for _ in 0..2 {
+    game = seat.game()
+    expect seat.style_of(0, game.name_of(:one)).color == :cyan
+    expect seat.style_of(0, game.name_of(:two)).color == :magenta
+
+    mover = game.duel.round.to_move
+    expect seat.style_of(22, game.name_of(mover)).color == color_of(mover)
+    _ = seat.press("\r")
   }
 }
