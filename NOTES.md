@@ -14,7 +14,7 @@
 8. Visiting the menu, or saying no to a question, changes nothing in the match: not its position, nor the computer's choices, nor its later catalogs. Nor does it change a practice, its hint or its moves to take back.
 9. Nothing that I do in a practice changes the match: not its score, its review, its later catalogs or the computer's later choices.
 10. The help never lies. A hinted move wins against any play, I'm told that none wins only when none does, and the player named on the top line really can force a win.
-11. The computer doesn't leave the department that I just played in without need. It needs to when that department is finished, to keep a win where it plays perfectly, or to avoid losing on the next move, unless it's the Window Shopper. A better chance that I'll slip isn't a need.
+11. The computer doesn't leave the department that I just played in without need. It needs to leave when that department is finished, to keep a win where it plays perfectly, or to avoid losing on the next move, unless it's the Window Shopper. A better chance that I'll slip isn't a need.
 12. Wherever I'm told how many moves would win, that's how many do, in all departments and including one that was played. So the review and a hint agree on one position.
 13. A paste never plays a move, answers a question or quits. A paste that's cut off can't be told from a slow one, so no wait and no key ends it.
 
