@@ -1,8 +1,5 @@
 # Notes
 
-## Open questions about the spec
-- **Should Esc wait longer, in case it begins a paste?** The mark that starts a paste begins with the same byte as Esc. If a slow link delays the rest of the mark by over 50 ms, that byte can't be told from the key, and so it opens the menu or takes a question away. The pasted text is still ignored, and the match is kept. A longer wait would make that rarer, but would slow every Esc.
-
 ## Rules that must always hold
 1. A filter can be played exactly when it removes at least one good and keeps at least one.
 2. A preview shows exactly what the move would leave, and changes nothing.

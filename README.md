@@ -29,7 +29,7 @@ A practice is played like a round, but it counts for nothing, and its top line s
 
 Esc goes to the menu, where Resume brings the match or the practice back as it was. q quits. While a match is unfinished, quitting or starting another asks first, but Ctrl-C ends the program without asking, except during a paste.
 
-In a terminal that marks pastes, as most do, pasted text is never taken for keys, not even Ctrl-C, until the paste ends. If one is cut off, every key is ignored: another whole paste frees the keyboard and keeps the match, and closing the terminal ends the program.
+In a terminal that marks pastes, as most do, pasted text is never taken for keys, not even Ctrl-C, until the paste ends. If one is cut off, every key is ignored: another whole paste frees the keyboard and keeps the match, and closing the terminal ends the program. If a paste's first byte arrives well ahead of the rest, it counts as Esc, and the pasted text is still ignored.
 
 The computer answers in the department of your latest move, so that the same shelf stays on the screen, and varies its play among the replies that it has there. It goes elsewhere only when it has to:
 
