@@ -131,3 +131,10 @@ test "a paste that's cut off takes even Ctrl-C, until a whole paste frees the ke
   drawn = drawn_for(["\r", cut_off, ctrl_c, "{paste_start}x{paste_end}", "q"])
   expect drawn == drawn_for(["\r", "q"]) and drawn.contains("Abandon the match and quit? y/n")
 }
+
+test "a paste's first byte counts as Esc if the rest is late, and its text is still ignored" {
+  run_as_written()
+  drawn = drawn_for(["\r", "q", paste_start[..1], "{paste_start[1..]}qy\r{paste_end}"])
+  expect drawn.contains("Abandon the match and quit? y/n")
+  expect drawn == drawn_for(["\r", "q", "n"]) and drawn != drawn_for(["\r", "q"])
+}

@@ -1,4 +1,5 @@
 // Practicing from the review, by the keys.
+import extra/tui { Style }
 import ./app { opponents }
 import ./catalog { Move, legal_moves }
 import ./goods { Tag }
@@ -329,4 +330,14 @@ test "the top line, the prompt and the winner are in their players' colors" {
   expect seat.style_of(0, "Head Buyer can force a win").color == :magenta
   _ = seat.wait(2s)
   expect seat.style_of(22, "Head Buyer won the practice!").color == :magenta
+}
+
+test "a hint is bold, and green only if a move wins" {
+  var seat = Seat.after_first_round()
+  _ = seat.press("kp?")
+  expect seat.style_of(22, "No move wins from here.") == Style { bold: true }
+
+  _ = seat.press("pkp?")
+  expect seat.style_of(22, "Hint: hide gold in Kitchen wins (6 moves would).")
+    == Style { color: :green, bold: true }
 }

@@ -1,11 +1,12 @@
 import random { Rng }
 import ./app { opponents }
 import ./catalog { Move, after_move, legal_moves }
+import ./goods { Tag }
 import ./review { losing_turn }
 import ./round { Round }
 import ./samples { hide, only }
 import ./screens { color_of, expect_preview, goods_marked, listing }
-import ./seat { Seat, down, left, right, up }
+import ./seat { Seat, down, escape, left, right, up }
 import ./shop { department_title, filter_name }
 import ./solver { Solver }
 
@@ -280,4 +281,60 @@ test "the list's colors say who moved, and how well" {
 
   seat = Seat.after_first_round()
   expect seat.style_of(4, "had no winning move") == Style { dim: true }
+}
+
+// The numbers of the moves in the review's list.
+fn listed_numbers(screen: Str) -> List<Int> {
+  screen.lines()[3..7].filter_map(line => line.cut('.').0.words().last()?.to_int())
+}
+
+test "the list scrolls to keep the move before the one being browsed in sight" {
+  var seat = Seat.against(:friend, seed: 21)
+  hidden: List<Tag> = [
+    :material(:clay),
+    :material(:glass),
+    :color(:blue),
+    :color(:green),
+    :material(:tin),
+    :color(:gold),
+  ]
+  for tag in hidden { _ = seat.play(hide(0, tag)) }
+
+  ending = seat.play(only(0, :scale(:large)))
+  expect ending.contains("Player 1 won the round! Move 6 lost it.")
+  expect listed_numbers(ending) == [4, 5, 6, 7]
+
+  for (marked, first) in [(6, 4), (5, 4), (4, 3), (3, 2), (2, 1), (1, 1)] {
+    screen = seat.press("k")
+    expect listed_numbers(screen) == [first, first + 1, first + 2, first + 3]
+    expect screen.contains("▸ {marked}.")
+  }
+}
+
+test "with no losing move b does nothing, and a key that would do nothing isn't listed" {
+  var seat = Seat.after_first_round()
+  ending = seat.press("")
+  expect seat.press("b") == ending
+  expect seat.press("k").lines()[23] == " ↑↓ browse  p practice  n next round  Esc menu  q quit"
+}
+
+test "l offers an alternative in bold green, and h goes back" {
+  var seat = Seat.after_first_round()
+  ending = seat.press("")
+  _ = seat.press("l")
+  expect seat.style_of(22, "Instead, only large in Kitchen wins (8 moves would).")
+    == Style { color: :green, bold: true }
+  expect seat.press("h") == ending
+}
+
+test "a lost match offers a practice but no next round, and Resume gives its final score" {
+  var seat = Seat.against(:computer(:hard), seed: 21)
+  for _ in 0..2 {
+    _ = seat.finish_round()
+    _ = seat.press("n")
+  }
+
+  ending = seat.finish_round()
+  expect ending.lines()[23].contains("p practice") and not ending.contains("n next round")
+  expect seat.press(escape).contains("Resume          Round 3 · You 0 : 3 Head Buyer")
 }

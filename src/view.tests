@@ -4,7 +4,7 @@ import ./computer { Level }
 import ./goods { Filter, Mode, all_tags }
 import ./samples { hide, only }
 import ./screens { color_of, expect_preview, expect_tag_counts, goods_marked, listing }
-import ./seat { Seat, down, escape, right, shift_tab, up }
+import ./seat { Seat, down, escape, left, right, shift_tab, up }
 import ./shop { department_title }
 import ./solver { Solver }
 
@@ -288,4 +288,24 @@ test "the score and each turn's prompt are in their players' colors" {
     expect seat.style_of(22, game.name_of(mover)).color == color_of(mover)
     _ = seat.press("\r")
   }
+}
+
+test "the menu and each kind of turn list their keys on the last row" {
+  var seat = Seat.new(21)
+  expect seat.press("").lines()[23] == " ↑↓ opponent  Enter start  q quit"
+  expect seat.press("jj\r").lines()[23]
+    == " ←↑↓→ preview  Space only/hide  Enter play  Esc menu  q quit"
+  expect seat.play(only(0, :color(:red))).lines()[23] == " Enter don't wait  Esc menu  q quit"
+  expect seat.press("\rn").lines()[23]
+    == " ←↑↓→ preview  Space only/hide  Enter play  Tab department  Esc menu  q quit"
+}
+
+test "the cursor forgets the fourth column once it has crossed the row of sizes" {
+  var seat = Seat.against(:computer(:hard), seed: 21)
+  expect seat.press(left).contains("Kitchen, only gold: ")
+  for tag in ["clay", "large", "storage"] {
+    expect seat.press(down).contains("Kitchen, only {tag}: ")
+  }
+
+  for tag in ["large", "glass", "green"] { expect seat.press(up).contains("Kitchen, only {tag}: ") }
 }
