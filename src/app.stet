@@ -1,7 +1,8 @@
 // The whole program's state: the menu, the match that was started from it, any practice from that
 // match's review, and any question about abandoning the match.
 import random { Rng }
-import ./game { Game, Opponent }
+import ./game { Game }
+import ./opponent { Opponent }
 import ./practice { Practice }
 
 pub const opponents: List<Opponent> = [

@@ -1,36 +1,16 @@
 // A match at the keyboard: the filter under the cursor, and what the players can do with it.
 import random { Rng }
 import ./catalog { Move, allows }
-import ./computer { Level, choose_move, holds_out, stays, suits }
+import ./computer { holds_out, stays, suits }
 import ./cursor { Steering, steered }
 import ./duel { Duel }
 import ./goods { Filter }
+import ./opponent { Opponent }
 import ./review { Review }
 import ./round { Player }
 import ./solver { can_force_win, is_winning }
 
 const first_cursor = Move { department: 0, filter: Filter { mode: :only, tag: :color(:red) } }
-
-// Who sits in the second player's seat.
-pub type Opponent = computer(Level) | friend
-
-pub table Opponent.title(self) -> Str {
-  :computer(:easy)   => "Window Shopper"
-  :computer(:medium) => "Bargain Hunter"
-  :computer(:hard)   => "Head Buyer"
-  :friend            => "Player 2"
-}
-
-pub fn Opponent.name_of(self, player: Player) -> Str {
-  match player {
-    :one => if self is :friend { "Player 1" } else { "You" }
-    :two => @title()
-  }
-}
-
-pub fn Opponent.is_computer(self, player: Player) -> Bool {
-  self is :computer(_) and player is :two
-}
 
 pub type Game {
   pub readonly opponent: Opponent,
@@ -135,12 +115,7 @@ pub fn Game.play_cursor(edit self) {
 
   if not @duel.play(@cursor) { return }
   if @duel.round.winner() is not none { @review = Review.new(@duel.round) }
-  if @opponent is :computer(level) and @duel.round.to_move is :two {
-    preferred = @duel.round.last_department()
-    if choose_move(level, @duel.round.catalog, preferred, edit @rng) is some(reply) {
-      @cursor = reply
-    }
-  }
+  @cursor = @opponent.pick(@duel.round, @duel.round.last_department(), edit @rng) else @cursor
 }
 
 pub fn Game.browse_review(edit self, turns: Int) {

@@ -1,4 +1,5 @@
 import ./catalog { after_move, legal_moves }
+import ./computer { Level }
 import ./solver { Solver }
 
 // Opens with a move that gives the win away, and leaves more than 10 goods.

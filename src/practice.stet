@@ -2,9 +2,9 @@
 // no part of the match.
 import random { Rng }
 import ./catalog { Move, allows, narrowed }
-import ./computer { choose_move, holds_out, stays, suits }
+import ./computer { holds_out, stays, suits }
 import ./cursor { Steering, steered }
-import ./game { Opponent }
+import ./opponent { Opponent }
 import ./round { Player, Round, Turn }
 import ./solver { Solver, can_force_win, count_of_wins, is_winning }
 
@@ -89,12 +89,7 @@ fn begin_turn(
 ) -> Practice {
   require cursor.department < round.catalog.size
 
-  pick: Move? = if opponent is :computer(level) and round.to_move is :two {
-    choose_move(level, round.catalog, latest_department(lead_in, round), edit rng)
-  } else {
-    none
-  }
-
+  pick = opponent.pick(round, latest_department(lead_in, round), edit rng)
   var solver = Solver.new()
   winning_moves = solver.winning_moves(round.catalog)
   Practice { opponent, lead_in, round, cursor: pick else cursor, winning_moves, rng }

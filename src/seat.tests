@@ -4,7 +4,8 @@ import extra/tui { Frame, Style }
 import ./app { App, opponents }
 import ./catalog { Move, legal_moves }
 import ./computer { Level }
-import ./game { Game, Opponent }
+import ./game { Game }
+import ./opponent { Opponent }
 import ./samples { hide, only }
 import ./view
 

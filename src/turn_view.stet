@@ -5,7 +5,7 @@ import ./board { player_style }
 import ./catalog { Move }
 import ./controls { is_pressed_toward }
 import ./cursor { Steering }
-import ./game { Opponent }
+import ./opponent { Opponent }
 import ./round { Round }
 import ./shop { filter_name, move_name }
 import ./tag_grid { Direction }

@@ -3,7 +3,8 @@ import extra/term_ui as ui
 import ./app { App, Question }
 import ./board { muted, player_style, preview_panel, selected, strong, turn_board }
 import ./controls { is_pressed_toward, key_hints, match_hints, min_columns, min_rows }
-import ./game { Game, Opponent }
+import ./game { Game }
+import ./opponent { Opponent }
 import ./practice_view { practice_keys, practice_screen }
 import ./review_view { review_keys, review_screen }
 import ./shop { shop_name }
