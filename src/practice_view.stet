@@ -6,7 +6,7 @@ import ./catalog { Catalog, Move }
 import ./controls { match_hints }
 import ./practice { Practice }
 import ./shop { win_wording }
-import ./turn_view { is_pause_over, pressed_steering, turn_line }
+import ./turn_view { turn_input, turn_key_labels, turn_line }
 
 // The board shows the move that Enter would play, or the last one once the practice is over.
 spec fn is_practicing(practice: Practice, catalog: Catalog, move: Move) -> Bool {
@@ -56,21 +56,19 @@ fn hint_message(practice: Practice) -> Run? {
 // The caller handles p, which drops the practice.
 pub fn practice_keys(edit practice: Practice) {
   if ui.is_pressed(:char('u')) { practice.take_back() }
+  if ui.is_pressed(:char('?')) { practice.give_hint() }
 
-  var keys = List<(Str, Str)>()
-  if practice.is_persons_turn() {
-    if pressed_steering() is some(steering) { practice.steer(steering) }
-    if ui.is_pressed(:enter) { practice.play_cursor() }
-    if ui.is_pressed(:char('?')) { practice.give_hint() }
+  var labels = List<(Str, Str)>()
+  if practice.round.winner() is none {
+    match turn_input(practice.opponent, practice.round) {
+      some(:steer(steering)) => practice.steer(steering)
+      some(:play) => practice.play_cursor()
+      none => {}
+    }
 
-    // These words are shorter than a round's, to leave room for the practice's own keys.
-    keys = [("←↑↓→", "look"), ("Space", "flip"), ("Enter", "play")]
-    if practice.round.catalog.size > 1 { keys.push(("Tab", "dept")) }
-    keys.push(("?", "hint"))
-  } else if practice.round.winner() is none {
-    if is_pause_over(practice.round) { practice.play_cursor() }
-    keys = [("Enter", "don't wait")]
+    labels = turn_key_labels(practice.opponent, practice.round, :short)
+    if not practice.opponent.is_computer(practice.round.to_move) { labels.push(("?", "hint")) }
   }
 
-  match_hints(keys + [("u", "undo"), ("p", "leave")])
+  match_hints(labels + [("u", "undo"), ("p", "leave")])
 }

@@ -1,4 +1,5 @@
-// The line below the board on a player's turn, and the keys and the timer that carry a turn on.
+// A player's turn, in a match or a practice: the line below the board, and the keys and the timer
+// that carry the turn on.
 import extra/term_ui as ui
 import extra/tui { Run }
 import ./board { player_style }
@@ -32,12 +33,21 @@ fn prompt(opponent: Opponent, round: Round, cursor: Move) -> Text {
   if opponent is :friend { "{name} to move" } else { "Your move" }
 }
 
-// The pause starts afresh after any frame in which this isn't called.
-pub fn is_pause_over(round: Round) -> Bool {
-  ui.after("computer's move {round.turns.size}", computer_pause) or ui.is_pressed(:enter)
+pub type TurnInput = steer(Steering) | play
+
+// What a key or the end of the computer's pause asks for, in a round that isn't over. The pause
+// starts afresh after any frame in which this isn't called.
+pub fn turn_input(opponent: Opponent, round: Round) -> TurnInput? {
+  if opponent.is_computer(round.to_move) {
+    if ui.after("computer's move {round.turns.size}", computer_pause) { return :play }
+  } else if pressed_steering() is some(steering) {
+    return :steer(steering)
+  }
+
+  if ui.is_pressed(:enter) { :play } else { none }
 }
 
-pub fn pressed_steering() -> Steering? {
+fn pressed_steering() -> Steering? {
   for direction in Direction.all {
     if is_pressed_toward(direction) { return :toward(direction) }
   }
@@ -46,4 +56,19 @@ pub fn pressed_steering() -> Steering? {
   if ui.is_pressed(:tab) { return :turn_department(1) }
   if ui.is_pressed(:tab, mods: :shift) { return :turn_department(-1) }
   none
+}
+
+// What the steering keys are called. The short words leave room for a practice's own keys.
+pub table KeyWords | arrows: Str | space: Str  | tab: Str {
+  full             | "preview"   | "only/hide" | "department"
+  short            | "look"      | "flip"      | "dept"
+}
+
+// The keys that `turn_input` listens for, each with what it does.
+pub fn turn_key_labels(opponent: Opponent, round: Round, words: KeyWords) -> List<(Str, Str)> {
+  if opponent.is_computer(round.to_move) { return [("Enter", "don't wait")] }
+
+  var labels: List<(Str, Str)> = [("←↑↓→", words.arrows), ("Space", words.space), ("Enter", "play")]
+  if round.catalog.size > 1 { labels.push(("Tab", words.tab)) }
+  labels
 }

@@ -8,7 +8,7 @@ import ./opponent { Opponent }
 import ./practice_view { practice_keys, practice_screen }
 import ./review_view { review_keys, review_screen }
 import ./shop { shop_name }
-import ./turn_view { is_pause_over, pressed_steering, turn_line }
+import ./turn_view { turn_input, turn_key_labels, turn_line }
 
 const rules: List<Text> = [
   "Take turns filtering the shop's catalog, as in \"only red\" or \"hide tin\". A filter must remove at least one good and keep at least one. Whoever has no such filter loses the round.",
@@ -173,13 +173,15 @@ fn match_screen(game: Game) {
 fn match_keys(edit game: Game) {
   claim game.carries_on_from(old game)
 
-  if game.review is not none {
-    review_keys(edit game)
-  } else if game.is_computers_turn() {
-    computers_turn(edit game)
-  } else {
-    turn_keys(edit game)
+  if game.review is not none { return review_keys(edit game) }
+
+  match turn_input(game.opponent, game.duel.round) {
+    some(:steer(steering)) => game.steer(steering)
+    some(:play) => game.play_cursor()
+    none => {}
   }
+
+  match_hints(turn_key_labels(game.opponent, game.duel.round, :full))
 }
 
 fn score_line(game: Game) {
@@ -191,20 +193,4 @@ fn score_line(game: Game) {
     ui.label(" {game.duel.score(:one)} : {game.duel.score(:two)} ", style: strong)
     ui.label(game.name_of(:two), style: player_style(:two))
   })
-}
-
-fn computers_turn(edit game: Game) {
-  if is_pause_over(game.duel.round) { game.play_cursor() }
-  match_hints([("Enter", "don't wait")])
-}
-
-fn turn_keys(edit game: Game) {
-  claim game.carries_on_from(old game)
-
-  if pressed_steering() is some(steering) { game.steer(steering) }
-  if ui.is_pressed(:enter) { game.play_cursor() }
-
-  var hints: List<(Str, Str)> = [("←↑↓→", "preview"), ("Space", "only/hide"), ("Enter", "play")]
-  if game.duel.round.catalog.size > 1 { hints.push(("Tab", "department")) }
-  match_hints(hints)
 }
