@@ -3,14 +3,9 @@ import extra/term_ui as ui
 import extra/tui { Frame, Run, Style }
 import ./catalog { Catalog, Move, narrowed }
 import ./goods { Color, Good, Mode, Preview, Tag, legal_filters }
-import ./round { Player }
 import ./shop { article_name, department_title, filter_name, tag_name }
+import ./styles { muted, selected }
 import ./tag_grid { Facet }
-
-pub const muted = Style { dim: true }
-pub const strong = Style { bold: true }
-pub const good_news = Style { color: :green, bold: true }
-pub const selected = Style { bold: true, reverse: true }
 
 const tag_cell_width = 16
 const goods_column_width = 39
@@ -20,10 +15,6 @@ table ink(color: Color) -> tui.Color {
   :blue  => :numbered(33)  // A terminal's own blue is often too dark to read.
   :green => :green
   :gold  => :yellow
-}
-
-pub fn player_style(player: Player) -> Style {
-  Style { bold: true, color: if player is :one { :cyan } else { :magenta } }
 }
 
 // All that a player sees of the shop while they choose a move.

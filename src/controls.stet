@@ -1,7 +1,7 @@
 // The keys that several screens share, and the line that lists a screen's keys.
 import extra/term_ui as ui
 import extra/tui { Key, Run }
-import ./board { muted, strong }
+import ./styles { muted, strong }
 import ./tag_grid { Direction }
 
 // The largest shelf has to fit, or a preview would leave goods out.

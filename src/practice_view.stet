@@ -1,11 +1,12 @@
 // The screen of a practice, and its keys.
 import extra/term_ui as ui
 import extra/tui { Run }
-import ./board { good_news, player_style, preview_panel, strong, turn_board }
+import ./board { preview_panel, turn_board }
 import ./catalog { Catalog, Move }
 import ./controls { match_hints }
 import ./practice { Practice }
 import ./shop { win_wording }
+import ./styles { good_news, player_style, strong }
 import ./turn_view { turn_input, turn_key_labels, turn_line }
 
 // The board shows the move that Enter would play, or the last one once the practice is over.

@@ -1,13 +1,14 @@
 // The screen after a round, on which the players browse its moves.
 import extra/term_ui as ui
 import extra/tui { Style }
-import ./board { department_tabs, good_news, muted, player_style, preview_panel, selected }
+import ./board { department_tabs, preview_panel }
 import ./catalog { Catalog, Move }
 import ./controls { is_pressed_toward, match_hints }
 import ./game { Game }
 import ./review { Review, Verdict }
 import ./shop { move_name, win_wording }
 import ./solver { is_winning }
+import ./styles { good_news, muted, player_style, selected }
 
 // The list takes the place of the filter grid, and is as tall.
 const listed_turns = 4

@@ -2,13 +2,13 @@
 // that carry the turn on.
 import extra/term_ui as ui
 import extra/tui { Run }
-import ./board { player_style }
 import ./catalog { Move }
 import ./controls { is_pressed_toward }
 import ./cursor { Steering }
 import ./opponent { Opponent }
 import ./round { Round }
 import ./shop { filter_name, move_name }
+import ./styles { player_style }
 import ./tag_grid { Direction }
 
 // How long the computer's move is previewed before it's played.

@@ -1,13 +1,14 @@
 // What the screen shows, and what each key does.
 import extra/term_ui as ui
 import ./app { App, Question }
-import ./board { muted, player_style, preview_panel, selected, strong, turn_board }
+import ./board { preview_panel, turn_board }
 import ./controls { is_pressed_toward, key_hints, match_hints, min_columns, min_rows }
 import ./game { Game }
 import ./opponent { Opponent }
 import ./practice_view { practice_keys, practice_screen }
 import ./review_view { review_keys, review_screen }
 import ./shop { shop_name }
+import ./styles { muted, player_style, selected, strong }
 import ./turn_view { turn_input, turn_key_labels, turn_line }
 
 const rules: List<Text> = [
