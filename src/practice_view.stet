@@ -1,11 +1,11 @@
 // The screen of a practice, and its keys.
 import extra/term_ui as ui
 import extra/tui { Run }
+import ./advice { win_wording }
 import ./board { preview_panel, turn_board }
 import ./catalog { Catalog, Move }
 import ./controls { match_hints }
 import ./practice { Practice }
-import ./shop { win_wording }
 import ./styles { good_news, player_style, strong }
 import ./turn_view { turn_input, turn_key_labels, turn_line }
 

@@ -1,12 +1,13 @@
 // The screen after a round, on which the players browse its moves.
 import extra/term_ui as ui
 import extra/tui { Style }
+import ./advice { win_wording }
 import ./board { department_tabs, preview_panel }
 import ./catalog { Catalog, Move }
 import ./controls { is_pressed_toward, match_hints }
 import ./game { Game }
 import ./review { Review, Verdict }
-import ./shop { move_name, win_wording }
+import ./shop { move_name }
 import ./solver { is_winning }
 import ./styles { good_news, muted, player_style, selected }
 

@@ -1,7 +1,6 @@
 // What the shop calls its departments, goods and filters. None of this affects the rules.
-import ./catalog { Catalog, Move }
+import ./catalog { Move }
 import ./goods { Filter, Good, Purpose, Tag }
-import ./solver { count_of_wins, is_winning }
 
 pub const shop_name = "Quibble & Daughters"
 
@@ -52,13 +51,6 @@ pub fn filter_name(filter: Filter) -> Text { "{filter.mode.name} {tag_name(filte
 
 pub fn move_name(move: Move) -> Text {
   "{filter_name(move.filter)} in {department_title(move.department)}"
-}
-
-// Tells a player that a move wins, and how many would. Whoever says so has to prove both.
-pub fn win_wording(catalog: Catalog, move: Move, count: Size) -> Text {
-  proved require is_winning(catalog, move) and count == count_of_wins(catalog)
-
-  "{move_name(move)} wins ({count.with_noun("move", "moves")} would)"
 }
 
 expect filter_name(Filter { mode: :hide, tag: :material(:tin) }) == "hide tin"
