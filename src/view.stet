@@ -1,21 +1,11 @@
-// What the screen shows, and what each key does.
+// Chooses the screen that shows, and which part of the program gets a key.
 import extra/term_ui as ui
-import ./app { App, Question }
-import ./board { preview_panel, turn_board }
-import ./controls { is_pressed_toward, key_hints, match_hints, min_columns, min_rows }
-import ./game { Game }
-import ./opponent { Opponent }
+import ./app { App }
+import ./controls { min_columns, min_rows }
+import ./match_view { match_keys, match_screen }
+import ./menu_view { menu_keys, menu_screen }
 import ./practice_view { practice_keys, practice_screen }
-import ./review_view { review_keys, review_screen }
-import ./shop { shop_name }
-import ./styles { muted, player_style, selected, strong }
-import ./turn_view { turn_input, turn_key_labels, turn_line }
-
-const rules: List<Text> = [
-  "Take turns filtering the shop's catalog, as in \"only red\" or \"hide tin\". A filter must remove at least one good and keep at least one. Whoever has no such filter loses the round.",
-  "Later rounds open more departments. Each turn filters just one of them, and play goes on until they're all done.",
-  "Win three rounds to take the match. Whoever opens a round can always win it, and against the computer that's you.",
-]
+import ./question_view { question_keys }
 
 // This runs again after every key or timer, so change the state only inside a handler, such as
 // `if ui.is_pressed(…)`.
@@ -91,107 +81,4 @@ fn current_screen(app: App) {
     some(practice) => practice_screen(practice, game.duel.round_number())
     none => match_screen(game)
   }
-}
-
-table wording(question: Question) -> Str {
-  :start_another(_) => "Abandon the match and start another? y/n"
-  :quit             => "Abandon the match and quit? y/n"
-}
-
-fn question_keys(edit app: App, question: Question) {
-  ui.text(" {wording(question)} ", style: selected)
-  if ui.is_pressed(:char('y')) {
-    match question {
-      :start_another(opponent) => app.start_game(opponent)
-      :quit => ui.quit()
-    }
-  } else if ui.is_pressed(:char('n')) or ui.is_pressed(:escape) {
-    app.dismiss_question()
-  }
-}
-
-table description(opponent: Opponent) -> Str {
-  :computer(:easy)   => "easy: clicks on anything"
-  :computer(:medium) => "medium: careful, and sharp near the end"
-  :computer(:hard)   => "hard: never gives away a won position"
-  :friend            => "two players at one keyboard"
-}
-
-fn standing(game: Game) -> Text {
-  score = "{game.duel.score(:one)} : {game.duel.score(:two)}"
-  "Round {game.duel.round_number()} · {game.name_of(:one)} {score} {game.name_of(:two)}"
-}
-
-fn menu_screen(app: App) {
-  ui.panel(shop_name, height: :fill, gap: 1, padding: (3, 1), () => {
-    ui.label("L A S T   F I L T E R   W I N S", style: player_style(:one))
-    for paragraph in rules { ui.text(paragraph) }
-    ui.column(
-      () => for row, item in app.menu() {
-        (title, detail): (Str, Text) = match item {
-          :resume => ("Resume", standing(app.game else panic("only a match can be resumed")))
-          :start(:friend) => ("A friend", description(:friend))
-          :start(opponent) => (opponent.title(), description(opponent))
-        }
-
-        is_chosen = row == app.menu_row
-        ui.row(gap: 1, () => {
-          ui.label(
-            "{if is_chosen { "▸" } else { " " }} {title.pad_end(15)}",
-            style: if is_chosen { selected } else { strong },
-          )
-          ui.label(detail, style: muted)
-        })
-      }
-    )
-  })
-}
-
-fn menu_keys(edit app: App) {
-  if is_pressed_toward(:up) { app.move_in_menu(-1) }
-  if is_pressed_toward(:down) { app.move_in_menu(1) }
-  if ui.is_pressed(:enter) { app.choose_in_menu() }
-
-  action = if app.menu()[app.menu_row] is :resume { "resume" } else { "start" }
-  key_hints([("↑↓", "opponent"), ("Enter", action), ("q", "quit")])
-}
-
-fn match_screen(game: Game) {
-  // During a round, what's previewed is the move that Enter would play.
-  claim before preview_panel(catalog, move) {
-    game.review is not none or (catalog == game.duel.round.catalog and move == game.cursor)
-  }
-
-  claim preview_panel called
-
-  score_line(game)
-  if game.review is not none { return review_screen(game) }
-
-  turn_board(game.duel.round.catalog, game.cursor)
-  turn_line(game.opponent, game.duel.round, game.cursor)
-}
-
-fn match_keys(edit game: Game) {
-  claim game.carries_on_from(old game)
-
-  if game.review is not none { return review_keys(edit game) }
-
-  match turn_input(game.opponent, game.duel.round) {
-    some(:steer(steering)) => game.steer(steering)
-    some(:play) => game.play_cursor()
-    none => {}
-  }
-
-  match_hints(turn_key_labels(game.opponent, game.duel.round, :full))
-}
-
-fn score_line(game: Game) {
-  ui.row(padding: (1, 0), () => {
-    ui.label(shop_name, style: strong)
-    ui.label(" · Round {game.duel.round_number()}")
-    ui.spacer()
-    ui.label(game.name_of(:one), style: player_style(:one))
-    ui.label(" {game.duel.score(:one)} : {game.duel.score(:two)} ", style: strong)
-    ui.label(game.name_of(:two), style: player_style(:two))
-  })
 }
