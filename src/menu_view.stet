@@ -33,7 +33,6 @@ pub fn menu_screen(app: App) {
       () => for row, item in app.menu() {
         (title, detail): (Str, Text) = match item {
           :resume => ("Resume", standing(app.game else panic("only a match can be resumed")))
-          :start(:friend) => ("A friend", description(:friend))
           :start(opponent) => (opponent.title(), description(opponent))
         }
 

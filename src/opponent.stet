@@ -6,18 +6,20 @@ import ./round { Player, Round }
 
 pub type Opponent = computer(Level) | friend
 
+// What an opponent is called before a match, when they're chosen.
 pub table Opponent.title(self) -> Str {
   :computer(:easy)   => "Window Shopper"
   :computer(:medium) => "Bargain Hunter"
   :computer(:hard)   => "Head Buyer"
-  :friend            => "Player 2"
+  :friend            => "A friend"
 }
 
-pub fn Opponent.name_of(self, player: Player) -> Str {
-  match player {
-    :one => if self is :friend { "Player 1" } else { "You" }
-    :two => @title()
-  }
+// What each player is called during play.
+pub table Opponent.name_of(self, player: Player) -> Str {
+  :friend      | :one => "Player 1"
+  :friend      | :two => "Player 2"
+  :computer(_) | :one => "You"
+  :computer(_) | :two => @title()
 }
 
 // The level at which the computer plays for this player, or none for a person.
