@@ -7,7 +7,6 @@ import ./samples { hide, only }
 import ./screens { expect_preview, expect_tag_counts }
 import ./seat { Seat, down, right, up }
 import ./shop { filter_name, move_name }
-import ./solver { Solver }
 
 const only_red = only(0, :color(:red))
 
@@ -299,18 +298,12 @@ fn expect_hints_to_win(edit seat: Seat) {
 
 test "in every round, following the hints wins, and the screen has room for it all" {
   opponent = each(opponents)
-  var seat = Seat.against(opponent), solver = Solver.new()
+  var seat = Seat.against(opponent)
   while seat.game().duel.champion() is none {
     _ = seat.press("n")
 
     // Between friends each opener wins, which takes the match to its fifth round.
-    while seat.game().review is none {
-      catalog = seat.game().duel.round.catalog
-      move = solver.winning_moves(catalog).first() else legal_moves(catalog)[0]
-      if not seat.game().is_computers_turn() { _ = seat.aim_at(move) }
-      _ = seat.press("\r")
-    }
-
+    _ = seat.finish_round_perfectly()
     expect_hints_to_win(edit seat)
   }
 

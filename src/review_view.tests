@@ -1,4 +1,4 @@
-import random { Rng }
+import random
 import ./app { opponents }
 import ./catalog { Move, after_move, legal_moves }
 import ./goods { Tag }
@@ -33,11 +33,7 @@ test "after a round, b goes back to the move that lost it, and shows what would 
 
 test "every move of a long round can be browsed" {
   var seat = Seat.against(:friend)
-  for _ in 0..2 {
-    _ = seat.finish_round()
-    _ = seat.press("n")
-  }
-
+  seat.skip_rounds(2)
   var screen = seat.finish_round()
   turns = seat.game().duel.round.turns
   expect turns.size > 4
@@ -45,13 +41,6 @@ test "every move of a long round can be browsed" {
     expect screen.lines()
       .any(line => line.contains("▸ {at + 1}.") and line.contains(move_name(turn.move)))
     screen = seat.press(up)
-  }
-}
-
-fn play_at_random(edit seat: Seat, edit rng: Rng) {
-  while rng.choice(legal_moves(seat.game().duel.round.catalog)) is some(move) {
-    if not seat.game().is_computers_turn() { _ = seat.aim_at(move) }
-    _ = seat.press("\r")
   }
 }
 
@@ -177,20 +166,16 @@ test "each round's review shows its own moves, in their departments, and judges 
   seed = each(1, 2)
   var seat = Seat.against(each(opponents), u64(seed)), rng = random.new(seed)
   while seat.game().duel.champion() is none {
-    play_at_random(edit seat, edit rng)
+    _ = seat.finish_round_by(catalog => rng.choice(legal_moves(catalog)))
     expect_review(edit seat)
     _ = seat.press("n")
   }
 }
 
 test "after perfect play, the review blames no move" {
-  var seat = Seat.against(:computer(:hard)), solver = Solver.new()
-  while solver.winning_moves(seat.game().duel.round.catalog).first() is some(move) {
-    _ = seat.aim_at(move)
-    _ = seat.press("\r\r")
-  }
-
-  expect seat.press("").contains("You won the round! Not one slip, from start to finish.")
+  var seat = Seat.against(:computer(:hard))
+  expect seat.finish_round_perfectly()
+    .contains("You won the round! Not one slip, from start to finish.")
   expect_review(edit seat)
 }
 
@@ -329,11 +314,7 @@ test "l offers an alternative in bold green, and h goes back" {
 
 test "a lost match offers a practice but no next round, and Resume gives its final score" {
   var seat = Seat.against(:computer(:hard), seed: 21)
-  for _ in 0..2 {
-    _ = seat.finish_round()
-    _ = seat.press("n")
-  }
-
+  seat.skip_rounds(2)
   ending = seat.finish_round()
   expect ending.lines()[23].contains("p practice") and not ending.contains("n next round")
   expect seat.press(escape).contains("Resume          Round 3 · You 0 : 3 Head Buyer")

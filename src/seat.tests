@@ -2,11 +2,12 @@
 import extra/term_ui as ui
 import extra/tui { Frame, Style }
 import ./app { App, opponents }
-import ./catalog { Move, legal_moves }
+import ./catalog { Catalog, Move, legal_moves }
 import ./computer { Level }
 import ./game { Game }
 import ./opponent { Opponent }
 import ./samples { hide, only }
+import ./solver { Solver }
 import ./view
 
 pub const up = "\x1b[A"
@@ -86,6 +87,7 @@ fn Seat.render(edit self) -> Frame {
 
 // Steers the cursor to a move with the keys, and returns the screen that previews it.
 pub fn Seat.aim_at(edit self, move: Move) -> Text {
+  played = @game().duel.round.turns.size
   while @cursor().department != move.department { _ = @press("\t") }
   if @cursor().filter.mode != move.filter.mode { _ = @press(" ") }
   for step in 1..=16 {
@@ -93,7 +95,7 @@ pub fn Seat.aim_at(edit self, move: Move) -> Text {
     _ = @press(if step % 4 == 0 { down } else { right })
   }
 
-  expect @cursor() == move
+  expect @cursor() == move and @game().duel.round.turns.size == played
   @press("")
 }
 
@@ -102,12 +104,38 @@ pub fn Seat.play(edit self, move: Move) -> Text {
   @press("\r")
 }
 
-// Plays the first legal move on each person's turn until the round is over.
-pub fn Seat.finish_round(edit self) -> Text {
-  while legal_moves(@game().duel.round.catalog).first() is some(move) {
+// Plays until the round is over. A person steers to the move that `choose` gives, and the computer
+// keeps its own. Then `take_turn` has to play it.
+pub fn Seat.play_each_turn(edit self, choose: fn(Catalog) -> Move?, take_turn: fn(edit Seat)) {
+  while not legal_moves(@game().duel.round.catalog).is_empty() {
+    move = choose(@game().duel.round.catalog) else panic("no move was chosen")
     if not @game().is_computers_turn() { _ = @aim_at(move) }
-    _ = @press("\r")
+    take_turn(edit self)
   }
+}
 
+// Plays the round out with Enter, and returns the screen that ends it.
+pub fn Seat.finish_round_by(edit self, choose: fn(Catalog) -> Move?) -> Text {
+  @play_each_turn(choose, (edit seat) => { _ = seat.press("\r") })
   @press("")
+}
+
+pub fn Seat.finish_round(edit self) -> Text {
+  @finish_round_by(catalog => legal_moves(catalog).first())
+}
+
+// Each person plays a winning move whenever they have one.
+pub fn Seat.finish_round_perfectly(edit self) -> Text {
+  var solver = Solver.new()
+  @finish_round_by(
+    catalog => solver.winning_moves(catalog).first() else legal_moves(catalog).first()
+  )
+}
+
+// Finishes this many rounds, and starts the next.
+pub fn Seat.skip_rounds(edit self, count: Size) {
+  for _ in 0..count {
+    _ = @finish_round()
+    _ = @press("n")
+  }
 }

@@ -1,5 +1,5 @@
 import ./app { opponents }
-import ./catalog { Move, after_move, legal_moves }
+import ./catalog { Catalog, Move, after_move, legal_moves }
 import ./computer { Level }
 import ./goods { Filter, Mode, all_tags }
 import ./samples { hide, only }
@@ -51,22 +51,24 @@ test "the computer's turn has room for the most goods that a first move can leav
   expect_preview(screen, seat.game().duel.round.catalog, seat.game().cursor)
 }
 
+fn last_legal_move(catalog: Catalog) -> Move? { legal_moves(catalog).last() }
+
+fn expect_preview_to_be_played(edit seat: Seat) {
+  (before, move, screen) = (seat.game().duel.round.catalog, seat.game().cursor, seat.press(""))
+  expect_preview(screen, before, move)
+  expect_tag_counts(screen, before, move)
+  expect seat.highlighted().contains("{department_title(move.department)}: ")
+  expect screen.lines()[23].ends_with("q quit")
+
+  _ = seat.press("\r")
+  kept = seat.game().duel.round.catalog[move.department]
+  expect goods_marked(screen, "●") == listing(move.department, kept)
+}
+
 test "on every turn of a match, the screen previews the move that Enter then plays" {
   var seat = Seat.against(each(opponents))
   while seat.game().duel.champion() is none {
-    while legal_moves(seat.game().duel.round.catalog).last() is some(choice) {
-      if not seat.game().is_computers_turn() { _ = seat.aim_at(choice) }
-      (before, move, screen) = (seat.game().duel.round.catalog, seat.game().cursor, seat.press(""))
-      expect_preview(screen, before, move)
-      expect_tag_counts(screen, before, move)
-      expect seat.highlighted().contains("{department_title(move.department)}: ")
-      expect screen.lines()[23].ends_with("q quit")
-
-      _ = seat.press("\r")
-      kept = seat.game().duel.round.catalog[move.department]
-      expect goods_marked(screen, "●") == listing(move.department, kept)
-    }
-
+    seat.play_each_turn(last_legal_move, expect_preview_to_be_played)
     _ = seat.press("n")
   }
 }
@@ -95,11 +97,7 @@ test "the second round has two departments, and Tab goes around them" {
 
 test "with three departments, Tab and Shift-Tab go opposite ways" {
   var seat = Seat.against(:friend)
-  for _ in 0..2 {
-    _ = seat.finish_round()
-    _ = seat.press("n")
-  }
-
+  seat.skip_rounds(2)
   expect seat.press(shift_tab).contains("Study, only red")
   expect seat.press(shift_tab).contains("Garden, only red")
   expect seat.press("\t").contains("Study, only red")
@@ -163,21 +161,21 @@ test "the computer previews its move for two seconds, whatever is pressed, and t
   expect goods_marked(preview, "●") == listing(0, seat.game().duel.round.catalog[0])
 }
 
+// However long a person waits, only Enter plays their move, and the reply then comes by itself.
+fn expect_only_the_reply_to_be_timed(edit seat: Seat) {
+  played = seat.game().duel.round.turns.size
+  seat.session.advance(1m)
+  _ = seat.press("\r")
+  expect seat.game().duel.round.turns.size == played + 1
+
+  seat.session.advance(2s)
+  expect not seat.press("").contains(" picks ")
+}
+
 test "the computer takes each of its turns by itself, and never the person's" {
   var seat = Seat.against(:computer(:hard))
-  _ = seat.finish_round()
-  _ = seat.press("n")
-  while legal_moves(seat.game().duel.round.catalog).last() is some(move) {
-    played = seat.game().duel.round.turns.size
-    _ = seat.aim_at(move)
-    seat.session.advance(1m)
-    _ = seat.press("\r")
-    expect seat.game().duel.round.turns.size == played + 1
-
-    seat.session.advance(2s)
-    expect not seat.press("").contains(" picks ")
-  }
-
+  seat.skip_rounds(1)
+  seat.play_each_turn(last_legal_move, expect_only_the_reply_to_be_timed)
   expect seat.game().duel.round.turns.size >= 4
 }
 
@@ -244,14 +242,9 @@ test "the loser opens the next round between friends" {
 }
 
 test "perfect play beats the hardest opponent, and careless play doesn't" {
-  var seat = Seat.against(:computer(:hard)), solver = Solver.new()
+  var seat = Seat.against(:computer(:hard))
   for _ in 0..2 {
-    while solver.winning_moves(seat.game().duel.round.catalog).first() is some(move) {
-      _ = seat.aim_at(move)
-      _ = seat.press("\r\r")
-    }
-
-    expect seat.press("").contains("You won the round!")
+    expect seat.finish_round_perfectly().contains("You won the round!")
     expect seat.press("n").contains("Your move")
   }
 
