@@ -8,11 +8,7 @@ import ./screens { goods_marked, listing }
 // Draws the board in the room that it has on an 80 by 24 screen.
 fn frame_of(catalog: Catalog, move: Move) -> Frame {
   var session = ui.Session.new((80, 21))
-  session.render((edit provider) => with ui.View = edit provider {
-    department_tabs(catalog, move.department)
-    filter_panel(catalog, move)
-    preview_panel(catalog, move)
-  })
+  session.render((edit provider) => with ui.View = edit provider { turn_board(catalog, move) })
 }
 
 fn drawn(catalog: Catalog, move: Move) -> Text { frame_of(catalog, move).text() }

@@ -3,7 +3,7 @@ import ./deal { Stage, deal }
 import ./goods { Good }
 import ./plain_game { mover_wins, next_catalogs, outcomes }
 import ./round { Player, Round }
-import ./samples { SmallCatalog, as_catalog, blue_tin, red_tin, red_wood, square, three }
+import ./samples { SmallCatalog, as_catalog, blue_tin, is_solved_as_won, red_tin, square, three }
 
 fn catalog_after(level: Level, catalog: Catalog, seed: Int, preferred: Size? = none) -> Catalog? {
   var rng = random.new(seed)
@@ -135,11 +135,6 @@ fn position_where(sizes: [Size], is_wanted: fn(Catalog) -> Bool) -> Catalog {
   }
 
   panic("no such position was found")
-}
-
-fn is_solved_as_won(catalog: Catalog) -> Bool {
-  var solver = Solver.new()
-  solver.is_won(catalog)
 }
 
 const shapes: List<List<Size>> = [[6], [8], [10], [11], [4, 4], [5, 5], [6, 5], [4, 3, 2]]

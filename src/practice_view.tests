@@ -231,18 +231,8 @@ test "hints change department and mode" {
   expect previews.contains("Garden, only small: keeps 9")
 }
 
-// The person played in the Kitchen and then in the Garden, and the review is at move 4 of 4.
-fn after_losing_second_round() -> Seat {
-  var seat = Seat.in_second_round()
-  _ = seat.play(hide(0, :purpose(:storage)))
-  _ = seat.wait(2s)
-  expect seat.play(hide(1, :color(:red))).contains("Garden, only tin: ")
-  expect seat.wait(2s).contains("Head Buyer won the round!")
-  seat
-}
-
 test "the computer opens a practice in the department of the person's move before" {
-  var seat = after_losing_second_round()
+  var seat = Seat.after_losing_second_round()
   expect seat.press("{up}{up}").contains("Move 2 of 4")
 
   // Previewing an alternative in another department makes no difference.
@@ -255,7 +245,7 @@ test "the computer opens a practice in the department of the person's move befor
 }
 
 test "hints cover every department, and after u the computer answers the move that's played next" {
-  var seat = after_losing_second_round()
+  var seat = Seat.after_losing_second_round()
   _ = seat.press("{up.repeat(3)}p")
   previews = seat.press("?") + seat.press("?")
   expect previews.contains("Kitchen, hide large: ") and previews.contains("Garden, only small: ")

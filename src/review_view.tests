@@ -244,12 +244,7 @@ test "a move that was played and didn't win isn't counted" {
 }
 
 test "the review counts the winning moves of every department, and the computer's too" {
-  var seat = Seat.in_second_round()
-  expect seat.play(hide(0, :purpose(:storage))).contains("picks only tin")
-  expect seat.wait(2s).contains("Head Buyer played only tin in Kitchen")
-  expect seat.play(hide(1, :color(:red))).contains("picks only tin")
-  expect seat.wait(2s).contains("Head Buyer won the round!")
-
+  var seat = Seat.after_losing_second_round()
   expect seat.press(right).contains("Instead, hide tin in Garden wins (2 moves would).")
   expect seat.press("{up}{up}{right}")
     .contains("Instead, hide blue in Garden wins (10 moves would).")

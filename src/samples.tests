@@ -1,6 +1,7 @@
-// Small shelves and moves that several modules' tests share.
+// Small shelves and moves, and helpers for them, that several modules' tests share.
 import ./catalog { Catalog, Move }
-import ./goods { Color, Filter, Good, Tag }
+import ./goods { Filter, Good, Tag }
+import ./solver { Solver }
 
 pub const red_tin = Good { color: :red, material: :tin, scale: :small, purpose: :work }
 pub const red_wood = Good { ..red_tin, material: :wood }
@@ -26,3 +27,9 @@ pub type SmallShelf = List<Good> where it.size <= 4
 pub type SmallCatalog = List<SmallShelf> where it.size <= 3
 
 pub fn as_catalog(shelves: SmallCatalog) -> Catalog { shelves.map(shelf => copy shelf[..]) }
+
+// This asks the program's own solver, where `mover_wins` asks the plain model.
+pub fn is_solved_as_won(catalog: Catalog) -> Bool {
+  var solver = Solver.new()
+  solver.is_won(catalog)
+}

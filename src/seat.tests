@@ -56,6 +56,16 @@ pub fn Seat.in_second_round(level: Level = :hard) -> Seat {
   seat
 }
 
+// The person played in the Kitchen and then in the Garden, and the review is at move 4 of 4.
+pub fn Seat.after_losing_second_round() -> Seat {
+  var seat = Seat.in_second_round()
+  expect seat.play(hide(0, :purpose(:storage))).contains("picks only tin")
+  expect seat.wait(2s).contains("Head Buyer played only tin in Kitchen")
+  expect seat.play(hide(1, :color(:red))).contains("picks only tin")
+  expect seat.wait(2s).contains("Head Buyer won the round!")
+  seat
+}
+
 pub fn Seat.game(self) -> Game { @app.game else panic("no match has started") }
 
 // This is the practice's cursor if there is one, and otherwise the match's.

@@ -1,19 +1,16 @@
 import ./plain_game { mover_wins, next_catalogs }
-import ./samples { SmallCatalog, as_catalog, blue_tin, hide, only, red_tin, red_wood, square }
-
-fn is_won(catalog: Catalog) -> Bool {
-  var solver = Solver.new()
-  solver.is_won(catalog)
+import ./samples {
+  SmallCatalog, as_catalog, blue_tin, hide, is_solved_as_won, only, red_tin, red_wood, square,
 }
 
 test "one good is lost, two are won, and the square is lost" {
-  expect not is_won([[red_tin]])
-  expect is_won([[red_tin, blue_tin]])
-  expect not is_won([square])
+  expect not is_solved_as_won([[red_tin]])
+  expect is_solved_as_won([[red_tin, blue_tin]])
+  expect not is_solved_as_won([square])
 }
 
 test "two won departments can add up to a lost catalog" {
-  expect not is_won([[red_tin, blue_tin], [red_tin, red_wood]])
+  expect not is_solved_as_won([[red_tin, blue_tin], [red_tin, red_wood]])
 }
 
 test "the winning move can be to leave a department unfinished" {
