@@ -1,4 +1,4 @@
-// Leaving a match and coming back to it, by the keys.
+// Leaving a match or a practice for the menu or a question, and coming back, by the keys.
 import ./samples { only }
 import ./screens { expect_preview }
 import ./seat { Seat, down, escape, right, up }
@@ -239,45 +239,4 @@ test "a finished match can be practiced, and nothing asks" {
   expect seat.press("\r") == screen
   _ = seat.press(escape)
   expect seat.press("j\r").contains("You 0 : 0 Window Shopper") and seat.app.practice is none
-}
-
-test "after a practice the computer chooses as it would have, and a real round has no help" {
-  var seat = Seat.after_losing()
-  _ = seat.press(each("", "b{right}{right}p\r\r?\r\r?\rp"))
-  _ = seat.press("n")
-  picked = seat.play(only(0, :color(:red)))
-  expect ["only tin", "only play", "only storage", "only display", "hide clay"].any(
-    filter => picked.contains("picks {filter}…")
-      and picked.contains("Kitchen, {filter}: keeps 1, removes 2")
-  )
-
-  var steady = Seat.in_second_round()
-  expect steady.play(only(0, :color(:red))) == picked
-  for key in ["p", "?", "u"] { expect seat.press(key) == picked }
-
-  screen = seat.wait(2s)
-  expect screen.contains("Your move") and not (picked + screen).contains("force a win")
-  for key in ["p", "?", "u"] { expect seat.press(key) == screen }
-}
-
-test "this match and the next go just the same however they're practiced" (
-  seed: u64,
-  choices: [u8; 12],
-) {
-  var steady = Seat.against(opponents[Int(seed % 4)], seed)
-  review = steady.finish_round()
-  var practiced = copy steady
-  _ = practiced.press("{up.repeat(choices[0] % 4)}p")
-  keys = [right, " ", "\r", "j\r", "?", "?\r", "u", "n", "b", "pp"]
-  for choice in choices {
-    _ = practiced.press(keys[choice % keys.size])
-    expect practiced.wait(1s).starts_with(" Practice")
-  }
-
-  expect practiced.press("p{down.repeat(3)}") == review
-  expect practiced.press("n") == steady.press("n")
-  expect practiced.finish_round() == steady.finish_round()
-  expect practiced.game().duel.round == steady.game().duel.round
-  expect practiced.press(escape) == steady.press(escape)
-  expect practiced.press("j\ry") == steady.press("j\ry")
 }

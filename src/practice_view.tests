@@ -5,7 +5,7 @@ import ./catalog { Move, legal_moves }
 import ./goods { Tag }
 import ./samples { hide, only }
 import ./screens { expect_preview, expect_tag_counts }
-import ./seat { Seat, down, right, up }
+import ./seat { Seat, down, escape, right, up }
 import ./shop { filter_name, move_name }
 
 const only_red = only(0, :color(:red))
@@ -323,4 +323,45 @@ test "a hint is bold, and green only if a move wins" {
   _ = seat.press("pkp?")
   expect seat.style_of(22, "Hint: hide gold in Kitchen wins (6 moves would).")
     == Style { color: :green, bold: true }
+}
+
+test "after a practice the computer chooses as it would have, and a real round has no help" {
+  var seat = Seat.after_losing()
+  _ = seat.press(each("", "b{right}{right}p\r\r?\r\r?\rp"))
+  _ = seat.press("n")
+  picked = seat.play(only_red)
+  expect ["only tin", "only play", "only storage", "only display", "hide clay"].any(
+    filter => picked.contains("picks {filter}…")
+      and picked.contains("Kitchen, {filter}: keeps 1, removes 2")
+  )
+
+  var steady = Seat.in_second_round()
+  expect steady.play(only_red) == picked
+  for key in ["p", "?", "u"] { expect seat.press(key) == picked }
+
+  screen = seat.wait(2s)
+  expect screen.contains("Your move") and not (picked + screen).contains("force a win")
+  for key in ["p", "?", "u"] { expect seat.press(key) == screen }
+}
+
+test "this match and the next go just the same however they're practiced" (
+  seed: u64,
+  choices: [u8; 12],
+) {
+  var steady = Seat.against(opponents[Int(seed % 4)], seed)
+  review = steady.finish_round()
+  var practiced = copy steady
+  _ = practiced.press("{up.repeat(choices[0] % 4)}p")
+  keys = [right, " ", "\r", "j\r", "?", "?\r", "u", "n", "b", "pp"]
+  for choice in choices {
+    _ = practiced.press(keys[choice % keys.size])
+    expect practiced.wait(1s).starts_with(" Practice")
+  }
+
+  expect practiced.press("p{down.repeat(3)}") == review
+  expect practiced.press("n") == steady.press("n")
+  expect practiced.finish_round() == steady.finish_round()
+  expect practiced.game().duel.round == steady.game().duel.round
+  expect practiced.press(escape) == steady.press(escape)
+  expect practiced.press("j\ry") == steady.press("j\ry")
 }
