@@ -1,6 +1,6 @@
 // Leaving a match or a practice for the menu or a question, and coming back, by the keys.
 import ./samples { only }
-import ./screens { expect_preview }
+import ./screens { expect_preview, keys_row, squeezed }
 import ./seat { Seat, down, escape, right, up }
 
 const start_question = "Abandon the match and start another? y/n"
@@ -132,7 +132,8 @@ test "a question hides nothing but the key hints" {
   var seat = Seat.against(:friend, seed: 21)
   screen = seat.press("")
   asked = seat.press("q")
-  expect asked.lines()[..23] == screen.lines()[..23] and asked.lines()[23].trim() == quit_question
+  expect asked.lines()[..keys_row] == screen.lines()[..keys_row]
+    and asked.lines()[keys_row].trim() == quit_question
   expect_preview(asked, seat.game().duel.round.catalog, seat.game().cursor)
 }
 
@@ -140,7 +141,7 @@ test "a question shows in a window that's too small, and can be answered there" 
   var seat = Seat.against(:friend, seed: 21)
   screen = seat.press("")
   seat.session.resize(each((60, 20), (12, 4), (40, 1)))
-  expect seat.press("q").words().list().join(" ") == quit_question
+  expect squeezed(seat.press("q")) == quit_question
   expect seat.press("n").contains("Make the")
   seat.session.resize((80, 24))
   expect seat.press("") == screen

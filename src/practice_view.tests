@@ -4,7 +4,7 @@ import ./app { opponents }
 import ./catalog { Move, legal_moves }
 import ./goods { Tag }
 import ./samples { hide, only }
-import ./screens { expect_preview, expect_tag_counts }
+import ./screens { expect_preview, expect_tag_counts, keys_row, message_row, squeezed, top_row }
 import ./seat { Seat, down, escape, right, up }
 import ./shop { filter_name, move_name }
 
@@ -17,7 +17,7 @@ fn trying_hide_gold() -> Seat {
   seat
 }
 
-fn first_row(screen: Str) -> Text { screen.lines()[0].words().list().join(" ") }
+fn top_words(screen: Str) -> Text { squeezed(screen.lines()[top_row]) }
 
 test "p plays on from the review's alternative, and then brings the review back" {
   var seat = Seat.after_losing()
@@ -26,7 +26,7 @@ test "p plays on from the review's alternative, and then brings the review back"
   expect review.contains("You 0 : 1 Head Buyer")
 
   screen = seat.press("p")
-  expect first_row(screen) == "Practice · Round 1 You can force a win"
+  expect top_words(screen) == "Practice · Round 1 You can force a win"
   expect screen.contains("Kitchen, hide gold: keeps 16, removes 8") and screen.contains("Your move")
   expect_preview(screen, seat.game().duel.round.turns[0].before, hide(0, :color(:gold)))
   expect seat.press("\r").contains("Head Buyer picks hide storage")
@@ -39,8 +39,8 @@ test "p plays on from the review's alternative, and then brings the review back"
   last_move = seat.press("?")
   expect last_move.contains("Hint: only clay in Kitchen wins")
   ending = seat.press("\r")
-  expect ending.contains("You won the practice!") and first_row(ending) == "Practice · Round 1"
-  expect ending.lines()[1..22] == last_move.lines()[1..22]
+  expect ending.contains("You won the practice!") and top_words(ending) == "Practice · Round 1"
+  expect ending.lines()[top_row + 1..message_row] == last_move.lines()[top_row + 1..message_row]
   for key in [up, right, " ", "\t", "\r", "n", "b", "?"] { expect seat.press(key) == ending }
   expect seat.wait(1m) == ending and seat.press("p") == review
 }
@@ -49,7 +49,7 @@ test "from the computer's move, it picks afresh and plays after its pause" {
   var seat = Seat.after_losing()
   review = seat.press("")
   screen = seat.press("p")
-  expect first_row(screen) == "Practice · Round 1 Head Buyer can force a win"
+  expect top_words(screen) == "Practice · Round 1 Head Buyer can force a win"
   expect screen.contains("Kitchen: 8 goods")
   expect ["tin", "clay", "large", "storage", "display"].any(
     tag => screen.contains("Head Buyer picks only {tag}…")
@@ -99,17 +99,17 @@ test "a practice of a later round has all of its departments" {
 
 test "the top line follows the moves that are played, and never the preview" {
   var seat = trying_hide_gold()
-  expect first_row(seat.press("\r")).ends_with("You can force a win")
-  expect first_row(seat.wait(2s)).ends_with("You can force a win")
-  expect first_row(seat.aim_at(only_red)).ends_with("You can force a win")
-  expect first_row(seat.press("\r")).ends_with("Head Buyer can force a win")
-  expect first_row(seat.wait(2s)) == "Practice · Round 1"
+  expect top_words(seat.press("\r")).ends_with("You can force a win")
+  expect top_words(seat.wait(2s)).ends_with("You can force a win")
+  expect top_words(seat.aim_at(only_red)).ends_with("You can force a win")
+  expect top_words(seat.press("\r")).ends_with("Head Buyer can force a win")
+  expect top_words(seat.wait(2s)) == "Practice · Round 1"
 }
 
 test "hints go round all the winning moves, and play nothing" {
   var seat = Seat.after_losing(), hinted = List<Move>()
   start = seat.game().duel.round.turns[0].before
-  expect first_row(seat.press("bp")).ends_with("You can force a win") and seat.cursor() == only_red
+  expect top_words(seat.press("bp")).ends_with("You can force a win") and seat.cursor() == only_red
 
   for _ in 0..7 {
     screen = seat.press("?")
@@ -143,7 +143,7 @@ test "a hint says when no move wins, and leaves the cursor" {
   var seat = Seat.after_first_round()
   screen = seat.press("{up}p")
   expect screen.contains("Player 2 to move") and screen.contains("Kitchen: 16 goods")
-  expect first_row(screen).ends_with("Player 1 can force a win")
+  expect top_words(screen).ends_with("Player 1 can force a win")
 
   hinted = seat.press("?")
   expect hinted.contains("No move wins from here.") and hinted.contains("Player 2 to move")
@@ -193,21 +193,21 @@ test "a move that's taken back and played again gives the computer its whole pau
   expect seat.wait(1ms).contains("Your move")
 }
 
-fn last_row(screen: Str) -> Text { screen.lines()[23].words().list().join(" ") }
+fn listed_keys(screen: Str) -> Text { squeezed(screen.lines()[keys_row]) }
 
 test "the review and the practice list all of their keys" {
   var seat = Seat.after_losing()
-  expect last_row(seat.press("b"))
+  expect listed_keys(seat.press("b"))
     == "↑↓ browse b losing move ←→ wins p practice n next round Esc menu q quit"
 
   always = "u undo p leave Esc menu q quit"
-  expect last_row(seat.press("p")) == "←↑↓→ look Space flip Enter play ? hint {always}"
-  expect last_row(seat.press("\r")) == "Enter don't wait {always}"
-  expect last_row(seat.press("\r")) == always
+  expect listed_keys(seat.press("p")) == "←↑↓→ look Space flip Enter play ? hint {always}"
+  expect listed_keys(seat.press("\r")) == "Enter don't wait {always}"
+  expect listed_keys(seat.press("\r")) == always
 
   _ = seat.press("pn")
   _ = seat.finish_round()
-  expect last_row(seat.press("bp")) == "←↑↓→ look Space flip Enter play Tab dept ? hint {always}"
+  expect listed_keys(seat.press("bp")) == "←↑↓→ look Space flip Enter play Tab dept ? hint {always}"
 }
 
 test "hints change department and mode" {
@@ -223,7 +223,7 @@ test "hints change department and mode" {
   }
 
   screen = seat.press("bp")
-  expect first_row(screen) == "Practice · Round 2 Player 2 can force a win"
+  expect top_words(screen) == "Practice · Round 2 Player 2 can force a win"
   expect screen.contains("Kitchen: 16 goods") and screen.contains("Garden: 16 goods")
 
   previews = seat.press("?") + seat.press("?")
@@ -266,8 +266,8 @@ fn expect_hints_to_win(edit seat: Seat) {
   while not screen.contains("won the practice!") {
     round = seat.app.practice?.round else panic("the practice was dropped")
     screen = seat.press("?")
-    expect first_row(screen).ends_with("{opener} can force a win")
-    expect last_row(screen).ends_with("u undo p leave Esc menu q quit")
+    expect top_words(screen).ends_with("{opener} can force a win")
+    expect listed_keys(screen).ends_with("u undo p leave Esc menu q quit")
     expect_preview(screen, round.catalog, seat.cursor())
     expect_tag_counts(screen, round.catalog, seat.cursor())
     if round.turns.size % 2 == 0 {
@@ -303,25 +303,25 @@ test "in every round, following the hints wins, and the screen has room for it a
 test "the top line, the prompt and the winner are in their players' colors" {
   var seat = Seat.after_first_round()
   _ = seat.press("{up}p")
-  expect seat.style_of(0, "Player 1 can force a win").color == :cyan
-  expect seat.style_of(22, "Player 2 to move").color == :magenta
+  expect seat.style_of(top_row, "Player 1 can force a win").color == :cyan
+  expect seat.style_of(message_row, "Player 2 to move").color == :magenta
   _ = seat.press("\r?\r")
-  expect seat.style_of(22, "Player 1 won the practice!").color == :cyan
+  expect seat.style_of(message_row, "Player 1 won the practice!").color == :cyan
 
   seat = Seat.after_losing()
   _ = seat.press("bp\r")
-  expect seat.style_of(0, "Head Buyer can force a win").color == :magenta
+  expect seat.style_of(top_row, "Head Buyer can force a win").color == :magenta
   _ = seat.wait(2s)
-  expect seat.style_of(22, "Head Buyer won the practice!").color == :magenta
+  expect seat.style_of(message_row, "Head Buyer won the practice!").color == :magenta
 }
 
 test "a hint is bold, and green only if a move wins" {
   var seat = Seat.after_first_round()
   _ = seat.press("kp?")
-  expect seat.style_of(22, "No move wins from here.") == Style { bold: true }
+  expect seat.style_of(message_row, "No move wins from here.") == Style { bold: true }
 
   _ = seat.press("pkp?")
-  expect seat.style_of(22, "Hint: hide gold in Kitchen wins (6 moves would).")
+  expect seat.style_of(message_row, "Hint: hide gold in Kitchen wins (6 moves would).")
     == Style { color: :green, bold: true }
 }
 

@@ -5,7 +5,10 @@ import ./goods { Tag }
 import ./review { losing_turn }
 import ./round { Round }
 import ./samples { hide, only }
-import ./screens { color_of, expect_preview, goods_marked, listing }
+import ./screens {
+  color_of, expect_preview, first_panel_row, goods_marked, keys_row, listing, message_row,
+  panel_lines, squeezed,
+}
 import ./seat { Seat, down, escape, left, right, up }
 import ./shop { department_title, filter_name }
 import ./solver { Solver }
@@ -87,7 +90,7 @@ fn expect_colors(edit seat: Seat, remarks: [Text]) {
   }
 
   winner = turns[turns.size - 1].player
-  expect seat.style_of(22, "{game.name_of(winner)} won").color == color_of(winner)
+  expect seat.style_of(message_row, "{game.name_of(winner)} won").color == color_of(winner)
 }
 
 // Goes once around the other moves that would have won on the turn that's showing. Each comes with
@@ -141,7 +144,7 @@ fn expect_review(edit seat: Seat) {
     screen = seat.press("")
     expect screen.contains("Move {at + 1} of {round.turns.size} ")
     expect screen.lines().any(line => line.starts_with(" {winner} won ") and line.contains(cause))
-    listed = screen.lines()[3..7].map(line => line.replace("│", "").words().list().join(" "))
+    listed = panel_lines(screen).map(line => squeezed(line.replace("│", "")))
     expect listed.has("▸ {rows[at]}")
     expect listed.all(row => row.is_empty() or row == "▸ {rows[at]}" or rows.has(row))
 
@@ -252,20 +255,21 @@ test "the review counts the winning moves of every department, and the computer'
 
 test "the list's colors say who moved, and how well" {
   var seat = after_two_slips()
-  expect seat.style_of(3, "Player 1").color == :cyan
-  expect seat.style_of(4, "Player 2").color == :magenta
-  expect seat.style_of(5, "Player 1").color == :cyan
-  expect seat.style_of(3, "missed a win").color == :yellow
-  expect seat.style_of(4, "lost the round").color == :red
-  expect seat.style_of(5, "a winning move").color == :green
+  (first, second, third) = (first_panel_row, first_panel_row + 1, first_panel_row + 2)
+  expect seat.style_of(first, "Player 1").color == :cyan
+  expect seat.style_of(second, "Player 2").color == :magenta
+  expect seat.style_of(third, "Player 1").color == :cyan
+  expect seat.style_of(first, "missed a win").color == :yellow
+  expect seat.style_of(second, "lost the round").color == :red
+  expect seat.style_of(third, "a winning move").color == :green
 
   seat = Seat.after_first_round()
-  expect seat.style_of(4, "had no winning move") == Style { dim: true }
+  expect seat.style_of(second, "had no winning move") == Style { dim: true }
 }
 
 // The numbers of the moves in the review's list.
 fn listed_numbers(screen: Str) -> List<Int> {
-  screen.lines()[3..7].filter_map(line => line.cut('.').0.words().last()?.to_int())
+  panel_lines(screen).filter_map(line => line.cut('.').0.words().last()?.to_int())
 }
 
 test "the list scrolls to keep the move before the one being browsed in sight" {
@@ -295,14 +299,15 @@ test "with no losing move b does nothing, and a key that would do nothing isn't 
   var seat = Seat.after_first_round()
   ending = seat.press("")
   expect seat.press("b") == ending
-  expect seat.press("k").lines()[23] == " ↑↓ browse  p practice  n next round  Esc menu  q quit"
+  expect seat.press("k").lines()[keys_row]
+    == " ↑↓ browse  p practice  n next round  Esc menu  q quit"
 }
 
 test "l offers an alternative in bold green, and h goes back" {
   var seat = Seat.after_first_round()
   ending = seat.press("")
   _ = seat.press("l")
-  expect seat.style_of(22, "Instead, only large in Kitchen wins (8 moves would).")
+  expect seat.style_of(message_row, "Instead, only large in Kitchen wins (8 moves would).")
     == Style { color: :green, bold: true }
   expect seat.press("h") == ending
 }
@@ -311,6 +316,6 @@ test "a lost match offers a practice but no next round, and Resume gives its fin
   var seat = Seat.against(:computer(:hard), seed: 21)
   seat.skip_rounds(2)
   ending = seat.finish_round()
-  expect ending.lines()[23].contains("p practice") and not ending.contains("n next round")
+  expect ending.lines()[keys_row].contains("p practice") and not ending.contains("n next round")
   expect seat.press(escape).contains("Resume          Round 3 · You 0 : 3 Head Buyer")
 }

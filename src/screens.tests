@@ -6,6 +6,21 @@ import ./plain_game { words_of }
 import ./round { Player }
 import ./shop { article_name, department_title, filter_name, tag_name }
 
+// The rows of an 80 by 24 screen. The upper panel holds the filter grid, or a review's list.
+pub const top_row = 0
+pub const first_panel_row = 3
+pub const message_row = 22
+pub const keys_row = 23
+
+const panel_height = 4
+
+pub fn panel_lines(screen: Str) -> List<Str> {
+  screen.lines()[first_panel_row..first_panel_row + panel_height]
+}
+
+// The text's words, with one space between them.
+pub fn squeezed(text: Str) -> Text { text.words().list().join(" ") }
+
 // The color in which a player should be named.
 pub table color_of(player: Player) -> tui.Color {
   :one => :cyan
@@ -58,7 +73,7 @@ pub fn expect_preview(screen: Str, catalog: Catalog, move: Move) {
 
 // Expects the filter grid to count each tag in the move's department, before and after the move.
 pub fn expect_tag_counts(screen: Str, catalog: Catalog, move: Move) {
-  grid = screen.lines()[3..7].join(" ")
+  grid = panel_lines(screen).join(" ")
   for tag in all_tags {
     word = tag_name(tag)
     now = catalog[move.department].count(good => words_of(good).has(word))

@@ -3,7 +3,10 @@ import ./catalog { Catalog, Move, after_move, legal_moves }
 import ./computer { Level }
 import ./goods { Filter, Mode, all_tags }
 import ./samples { hide, only }
-import ./screens { color_of, expect_preview, expect_tag_counts, goods_marked, listing }
+import ./screens {
+  color_of, expect_preview, expect_tag_counts, goods_marked, keys_row, listing, message_row,
+  top_row,
+}
 import ./seat { Seat, down, escape, left, right, shift_tab, up }
 import ./shop { department_title }
 import ./solver { Solver }
@@ -58,7 +61,7 @@ fn expect_preview_to_be_played(edit seat: Seat) {
   expect_preview(screen, before, move)
   expect_tag_counts(screen, before, move)
   expect seat.highlighted().contains("{department_title(move.department)}: ")
-  expect screen.lines()[23].ends_with("q quit")
+  expect screen.lines()[keys_row].ends_with("q quit")
 
   _ = seat.press("\r")
   kept = seat.game().duel.round.catalog[move.department]
@@ -274,22 +277,22 @@ test "the score and each turn's prompt are in their players' colors" {
   var seat = Seat.against(each(opponents), seed: 21)
   for _ in 0..2 {
     game = seat.game()
-    expect seat.style_of(0, game.name_of(:one)).color == :cyan
-    expect seat.style_of(0, game.name_of(:two)).color == :magenta
+    expect seat.style_of(top_row, game.name_of(:one)).color == :cyan
+    expect seat.style_of(top_row, game.name_of(:two)).color == :magenta
 
     mover = game.duel.round.to_move
-    expect seat.style_of(22, game.name_of(mover)).color == color_of(mover)
+    expect seat.style_of(message_row, game.name_of(mover)).color == color_of(mover)
     _ = seat.press("\r")
   }
 }
 
 test "the menu and each kind of turn list their keys on the last row" {
   var seat = Seat.new(21)
-  expect seat.press("").lines()[23] == " ↑↓ opponent  Enter start  q quit"
-  expect seat.press("jj\r").lines()[23]
+  expect seat.press("").lines()[keys_row] == " ↑↓ opponent  Enter start  q quit"
+  expect seat.press("jj\r").lines()[keys_row]
     == " ←↑↓→ preview  Space only/hide  Enter play  Esc menu  q quit"
-  expect seat.play(only(0, :color(:red))).lines()[23] == " Enter don't wait  Esc menu  q quit"
-  expect seat.press("\rn").lines()[23]
+  expect seat.play(only(0, :color(:red))).lines()[keys_row] == " Enter don't wait  Esc menu  q quit"
+  expect seat.press("\rn").lines()[keys_row]
     == " ←↑↓→ preview  Space only/hide  Enter play  Tab department  Esc menu  q quit"
 }
 
