@@ -1,7 +1,8 @@
 // Leaving a match or a practice for the menu or a question, and coming back, by the keys.
+import ./keyboard { down, enter, escape, right, tab, up }
 import ./samples { only }
 import ./screens { expect_preview, keys_row, squeezed }
-import ./seat { Seat, down, escape, right, up }
+import ./seat { Seat }
 
 const start_question = "Abandon the match and start another? y/n"
 const quit_question = "Abandon the match and quit? y/n"
@@ -18,14 +19,14 @@ fn after_last_round() -> Seat {
 
 test "a match can be resumed after an arrow key that arrives as Esc and two letters" {
   var seat = Seat.after_first_round()
-  screen = seat.press("n\t {down}")
+  screen = seat.press("n{tab} {down}")
   expect screen.contains("Garden, hide wood: keeps 13, removes 3")
   expect screen.contains("Kitchen: 16 goods") and screen.contains("Garden: 16 goods")
   expect screen.contains("Player 2 to move")
 
   _ = seat.press(escape)
   menu = seat.press("[B")
-  expect seat.press("\r") == screen
+  expect seat.press(enter) == screen
   expect menu.contains("▸ Resume          Round 2 · Player 1 1 : 0 Player 2")
 }
 
@@ -35,14 +36,14 @@ test "a review is resumed at the move and the alternative that were being browse
   expect screen.contains("Move 1 of 3") and screen.contains("Instead, ")
   expect seat.press(escape).contains("Enter resume")
   expect seat.press(down).contains("Enter start")
-  expect seat.press("{up}\r") == screen
+  expect seat.press("{up}{enter}") == screen
 }
 
 test "Resume is above the opponents, and only there once a match has started" {
   var seat = Seat.new()
   expect not seat.press("").contains("Resume")
 
-  menu = seat.press("\r{escape}")
+  menu = seat.press("{enter}{escape}")
   expect menu.contains("that's you.") and not menu.contains("…")
   for title in ["Window Shopper", "Bargain Hunter", "Head Buyer", "A friend", "Resume"] {
     expect seat.press(down).contains("▸ {title}")
@@ -50,7 +51,7 @@ test "Resume is above the opponents, and only there once a match has started" {
 }
 
 test "the computer waits while the players are away, and then previews its move in full" {
-  (leave, come_back) = each((escape, "\r"), ("q", "n"), ("q", escape))
+  (leave, come_back) = each((escape, enter), ("q", "n"), ("q", escape))
   var seat = Seat.against(:computer(:hard), seed: 21)
   preview = seat.play(only(0, :color(:red)))
   expect preview.contains("picks only clay") and preview.contains("You 0 : 0 Head Buyer")
@@ -74,12 +75,12 @@ test "starting another match asks first, and goes ahead only at y" {
   menu = seat.press("jjj")
   expect menu.contains("Resume          Round 1 · Player 1 1 : 0 Player 2")
 
-  asked = seat.press("\r")
+  asked = seat.press(enter)
   expect asked.contains(start_question)
-  for key in ["\r", up, "j", " ", "Y", "q"] { expect seat.press(key) == asked }
+  for key in [enter, up, "j", " ", "Y", "q"] { expect seat.press(key) == asked }
   expect seat.press(each("n", escape)) == menu
 
-  screen = seat.press("\ry")
+  screen = seat.press("{enter}y")
   round = seat.game().duel.round
   expect screen.contains("Round 1") and screen.contains("You 0 : 0 Head Buyer")
   expect round.catalog[0].size == 24 and round.turns.is_empty() and not screen.contains("Abandon")
@@ -92,7 +93,7 @@ test "q asks first, and quits only at y" {
   asked = seat.press("q")
   expect not seat.session.has_quit() and asked.contains(quit_question)
 
-  for key in ["\r", up, "q"] { expect seat.press(key) == asked }
+  for key in [enter, up, "q"] { expect seat.press(key) == asked }
   expect seat.press("n") == review and review.contains("Move 3 of 3")
   expect seat.press("q") == asked and seat.press(escape) == review
   expect not seat.session.has_quit()
@@ -105,10 +106,10 @@ test "a finished match can be resumed, and is replaced without a question" {
   var seat = after_last_round()
   review = seat.press("")
   expect review.contains("won the match!")
-  expect seat.press(escape).contains("▸ Resume") and seat.press("\r") == review
+  expect seat.press(escape).contains("▸ Resume") and seat.press(enter) == review
 
   _ = seat.press(escape)
-  expect seat.press("j\r").contains("You 0 : 0 Window Shopper")
+  expect seat.press("j{enter}").contains("You 0 : 0 Window Shopper")
 }
 
 test "q asks on the menu too" {
@@ -147,7 +148,7 @@ test "a question shows in a window that's too small, and can be answered there" 
   expect seat.press("") == screen
 
   _ = seat.press(escape)
-  _ = seat.press("j\r")
+  _ = seat.press("j{enter}")
   seat.session.resize((60, 20))
   expect seat.press("").contains(start_question)
   _ = seat.press("y")
@@ -160,13 +161,13 @@ test "a question shows in a window that's too small, and can be answered there" 
 
 // Ways to leave a match and come back to it.
 const detours: List<List<Text>> = [
-  [escape, "\r"],
-  [escape, "[B", "jjjjj", " \tbny", "\r"],
-  [escape, "j\r", "\r", "n", "k\r"],
-  [escape, "k\r", escape, "j\r"],
-  ["q", "\rjl \tbq", "n"],
+  [escape, enter],
+  [escape, "[B", "jjjjj", " {tab}bny", enter],
+  [escape, "j{enter}", enter, "n", "k{enter}"],
+  [escape, "k{enter}", escape, "j{enter}"],
+  ["q", "{enter}jl {tab}bq", "n"],
   ["q", escape],
-  [escape, "q", "j\r", "n", "\r"],
+  [escape, "q", "j{enter}", "n", enter],
 ]
 
 test "a match goes just the same however often it's interrupted" (
@@ -175,7 +176,7 @@ test "a match goes just the same however often it's interrupted" (
 ) {
   opponent = opponents[Int(seed % 4)]
   var steady = Seat.against(opponent, seed), interrupted = Seat.against(opponent, seed)
-  keys = [up, right, " ", "\t", "\r", "j\r", "l\r", "\tj\r", "b", "n", "y"]
+  keys = [up, right, " ", tab, enter, "j{enter}", "l{enter}", "{tab}j{enter}", "b", "n", "y"]
   for (choice, detour) in choices {
     for key in detours[detour % detours.size] {
       interrupted.session.advance(1500ms)
@@ -193,13 +194,13 @@ test "the menu and a question keep a practice, with its hint and its moves to ta
   start = seat.press("bp?")
   expect start.contains("Hint: ")
   expect seat.press(escape).contains("▸ Resume          Round 1 · You 0 : 1 Head Buyer")
-  expect seat.press("p?u\r") == start
+  expect seat.press("p?u{enter}") == start
   expect seat.press("q").contains(quit_question) and seat.press("p?un") == start
 
   hinted = seat.cursor()
-  later = seat.press("\r\r?")
+  later = seat.press("{enter}{enter}?")
   _ = seat.press(escape)
-  expect seat.press("j\r").contains(start_question) and seat.press("nk\r") == later
+  expect seat.press("j{enter}").contains(start_question) and seat.press("nk{enter}") == later
   expect seat.press("u").contains("Kitchen: 24 goods") and seat.cursor() == hinted
 }
 
@@ -208,7 +209,7 @@ test "the computer waits in a practice too, and then previews its move in full" 
   preview = seat.press("p")
   _ = seat.wait(1999ms)
   (leave, size, come_back) =
-    each((escape, (80, 24), "\r"), ("q", (80, 24), "n"), ("p\r", (79, 24), ""))
+    each((escape, (80, 24), enter), ("q", (80, 24), "n"), ("p{enter}", (79, 24), ""))
   seat.session.resize(size)
   _ = seat.press(leave)
   _ = seat.wait(5s)
@@ -219,11 +220,11 @@ test "the computer waits in a practice too, and then previews its move in full" 
 
 test "in an unfinished match, even a finished practice asks first" {
   var seat = Seat.after_losing()
-  expect seat.press("p\r").contains("won the practice!")
+  expect seat.press("p{enter}").contains("won the practice!")
   expect seat.press("q").contains(quit_question) and not seat.session.has_quit()
 
   _ = seat.press("n{escape}")
-  expect seat.press("j\r").contains(start_question)
+  expect seat.press("j{enter}").contains(start_question)
   expect seat.press("y").contains("You 0 : 0 Window Shopper") and seat.app.practice is none
 }
 
@@ -237,7 +238,7 @@ test "a finished match can be practiced, and nothing asks" {
   expect quitting.session.has_quit()
 
   _ = seat.press(escape)
-  expect seat.press("\r") == screen
+  expect seat.press(enter) == screen
   _ = seat.press(escape)
-  expect seat.press("j\r").contains("You 0 : 0 Window Shopper") and seat.app.practice is none
+  expect seat.press("j{enter}").contains("You 0 : 0 Window Shopper") and seat.app.practice is none
 }

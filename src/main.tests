@@ -2,6 +2,7 @@
 import sockets { FakeSignals }
 import system { FakeEnv, FakeLog, FakeStdin, FakeStdout }
 import unix { FakeTerminal }
+import ./keyboard { ctrl_c, down, enter, escape, paste_end, paste_start }
 
 with Env = FakeEnv.new(),
   Log = FakeLog.new(),
@@ -13,7 +14,7 @@ with Env = FakeEnv.new(),
 test "q and y quit a match, and the terminal is put back" {
   // If a key were lost, the program would rightly keep running.
   run_as_written()
-  Stdin.after(1s, "\r ")
+  Stdin.after(1s, "{enter} ")
   Stdin.after(2s, "qy")
   expect main() == 0 and Terminal.mode is :normal
   expect Stdout.out.contains("hide red")
@@ -21,16 +22,17 @@ test "q and y quit a match, and the terminal is put back" {
 
 test "Ctrl-C isn't a success" {
   run_as_written()
-  Stdin.after(1s, "\x03")
+  Stdin.after(1s, ctrl_c)
   expect main() == 130
 }
 
 test "Ctrl-C ends the program at once in a match, and during either question" {
   run_as_written()
-  Stdin.after(1s, "\r\x1b")
-  (keys, shown) = each(("\r", "Your move"), ("\rq", "and quit?"), ("j\r", "and start another?"))
+  Stdin.after(1s, "{enter}{escape}")
+  (keys, shown) =
+    each((enter, "Your move"), ("{enter}q", "and quit?"), ("j{enter}", "and start another?"))
   Stdin.after(2s, keys)
-  Stdin.after(3s, "\x03")
+  Stdin.after(3s, ctrl_c)
   expect main() == 130 and Terminal.mode is :normal and Stdout.out.contains(shown)
 }
 
@@ -50,7 +52,7 @@ test "it says so if there's no terminal" {
 fn first_deal(take arguments: List<Text>) -> List<u8> {
   Env.arguments = arguments
   Stdout.out.clear()
-  Stdin.after(1s, "\r")
+  Stdin.after(1s, enter)
   Stdin.after(2s, "qy")
   expect main() == 0
   Stdout.out
@@ -65,8 +67,8 @@ test "a seed repeats a deal, and without one the deals differ" {
 
 test "the terminal is never asked to report the mouse" {
   run_as_written()
-  Stdin.after(1s, "\r\x1b")
-  Stdin.after(2s, "j\ryqy")
+  Stdin.after(1s, "{enter}{escape}")
+  Stdin.after(2s, "j{enter}yqy")
   expect main() == 0
 
   // A mode is turned on by "Esc [ ?", its number and h. Several can be joined by semicolons.
@@ -77,10 +79,6 @@ test "the terminal is never asked to report the mouse" {
     }
   }
 }
-
-const paste_start = "\x1b[200~"
-const paste_end = "\x1b[201~"
-const ctrl_c = "\x03"
 
 // All that's drawn while these inputs arrive, a second apart, and then a typed Ctrl-C.
 fn drawn_for(inputs: [Str]) -> Text {
@@ -105,14 +103,14 @@ test "a paste changes nothing on any screen, and a Ctrl-C that's typed after it 
   run_as_written()
   (keys, shown) = each(
     ("j", "Window Shopper"),
-    ("\r", "Your move"),
-    ("jj\r\r", "Head Buyer picks"),
-    ("\rq", "and quit?"),
-    ("jj\r\r\r", "won the round!"),
-    ("jj\r\r\rbp", "can force a win"),
+    (enter, "Your move"),
+    ("jj{enter}{enter}", "Head Buyer picks"),
+    ("{enter}q", "and quit?"),
+    ("jj{enter}{enter}{enter}", "won the round!"),
+    ("jj{enter}{enter}{enter}bp", "can force a win"),
   )
 
-  text = each("q\ry{ctrl_c}", "\r", "y", "n", "p?", "\x1b[B\x1b")
+  text = each("q{enter}y{ctrl_c}", enter, "y", "n", "p?", "{down}{escape}")
   without_paste = drawn_for([keys, ""])
   expect without_paste.contains(shown)
   expect drawn_for([keys, "{paste_start}{text}{paste_end}"]) == without_paste
@@ -121,20 +119,20 @@ test "a paste changes nothing on any screen, and a Ctrl-C that's typed after it 
 test "a slow paste isn't taken for keys, however long it pauses" {
   run_as_written()
   pause = List.filled(60, "")
-  inputs = ["\r", "{paste_start}abc"] + pause + ["q\ry{ctrl_c}", paste_end]
-  expect drawn_for(inputs) == drawn_for(["\r"])
+  inputs = [enter, "{paste_start}abc"] + pause + ["q{enter}y{ctrl_c}", paste_end]
+  expect drawn_for(inputs) == drawn_for([enter])
 }
 
 test "a paste that's cut off takes even Ctrl-C, until a whole paste frees the keyboard" {
   run_as_written()
   cut_off = "{paste_start}abc{paste_end[..each(0..paste_end.size)]}"
-  drawn = drawn_for(["\r", cut_off, ctrl_c, "{paste_start}x{paste_end}", "q"])
-  expect drawn == drawn_for(["\r", "q"]) and drawn.contains("Abandon the match and quit? y/n")
+  drawn = drawn_for([enter, cut_off, ctrl_c, "{paste_start}x{paste_end}", "q"])
+  expect drawn == drawn_for([enter, "q"]) and drawn.contains("Abandon the match and quit? y/n")
 }
 
 test "a paste's first byte counts as Esc if the rest is late, and its text is still ignored" {
   run_as_written()
-  drawn = drawn_for(["\r", "q", paste_start[..1], "{paste_start[1..]}qy\r{paste_end}"])
+  drawn = drawn_for([enter, "q", paste_start[..1], "{paste_start[1..]}qy{enter}{paste_end}"])
   expect drawn.contains("Abandon the match and quit? y/n")
-  expect drawn == drawn_for(["\r", "q", "n"]) and drawn != drawn_for(["\r", "q"])
+  expect drawn == drawn_for([enter, "q", "n"]) and drawn != drawn_for([enter, "q"])
 }

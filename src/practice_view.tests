@@ -3,9 +3,10 @@ import extra/tui { Style }
 import ./app { opponents }
 import ./catalog { Move, legal_moves }
 import ./goods { Tag }
+import ./keyboard { down, enter, escape, right, tab, up }
 import ./samples { hide, only }
 import ./screens { expect_preview, expect_tag_counts, keys_row, message_row, squeezed, top_row }
-import ./seat { Seat, down, escape, right, up }
+import ./seat { Seat }
 import ./shop { filter_name, move_name }
 
 const only_red = only(0, :color(:red))
@@ -29,19 +30,19 @@ test "p plays on from the review's alternative, and then brings the review back"
   expect top_words(screen) == "Practice · Round 1 You can force a win"
   expect screen.contains("Kitchen, hide gold: keeps 16, removes 8") and screen.contains("Your move")
   expect_preview(screen, seat.game().duel.round.turns[0].before, hide(0, :color(:gold)))
-  expect seat.press("\r").contains("Head Buyer picks hide storage")
+  expect seat.press(enter).contains("Head Buyer picks hide storage")
   expect seat.wait(2s).contains("Head Buyer played hide storage")
 
   expect seat.press("?").contains("Hint: hide tin in Kitchen wins (1 move would).")
-  expect not seat.press("\r").contains("Hint")
+  expect not seat.press(enter).contains("Hint")
   expect seat.wait(2s).contains("Head Buyer played hide play")
 
   last_move = seat.press("?")
   expect last_move.contains("Hint: only clay in Kitchen wins")
-  ending = seat.press("\r")
+  ending = seat.press(enter)
   expect ending.contains("You won the practice!") and top_words(ending) == "Practice · Round 1"
   expect ending.lines()[top_row + 1..message_row] == last_move.lines()[top_row + 1..message_row]
-  for key in [up, right, " ", "\t", "\r", "n", "b", "?"] { expect seat.press(key) == ending }
+  for key in [up, right, " ", tab, enter, "n", "b", "?"] { expect seat.press(key) == ending }
   expect seat.wait(1m) == ending and seat.press("p") == review
 }
 
@@ -74,7 +75,7 @@ test "a practice that's started again gives the computer its whole pause" {
 
 test "p leaves on either player's turn, and n and b do nothing" {
   var seat = trying_hide_gold()
-  screen = seat.press(each("", "\r", "\r\r"))
+  screen = seat.press(each("", enter, "{enter}{enter}"))
   expect seat.press("n") == screen and seat.press("b") == screen
 
   review = seat.press("p")
@@ -94,15 +95,15 @@ test "a practice of a later round has all of its departments" {
   move = hide(1, :material(:wood))
   expect_preview(seat.aim_at(move), turn.before, move)
   expect_tag_counts(seat.press(""), turn.before, move)
-  expect seat.press("\r").contains("Garden: 13 goods")
+  expect seat.press(enter).contains("Garden: 13 goods")
 }
 
 test "the top line follows the moves that are played, and never the preview" {
   var seat = trying_hide_gold()
-  expect top_words(seat.press("\r")).ends_with("You can force a win")
+  expect top_words(seat.press(enter)).ends_with("You can force a win")
   expect top_words(seat.wait(2s)).ends_with("You can force a win")
   expect top_words(seat.aim_at(only_red)).ends_with("You can force a win")
-  expect top_words(seat.press("\r")).ends_with("Head Buyer can force a win")
+  expect top_words(seat.press(enter)).ends_with("Head Buyer can force a win")
   expect top_words(seat.wait(2s)) == "Practice · Round 1"
 }
 
@@ -135,7 +136,7 @@ test "a hint stays until the cursor moves" {
   expect screen.contains("Hint: ")
 
   // With one department, Tab leaves the cursor where it is.
-  for key in ["\t", "n", "b", "u"] { expect seat.press(key) == screen }
+  for key in [tab, "n", "b", "u"] { expect seat.press(key) == screen }
   expect seat.wait(1m) == screen and not seat.press(each(down, " ")).contains("Hint")
 }
 
@@ -149,16 +150,16 @@ test "a hint says when no move wins, and leaves the cursor" {
   expect hinted.contains("No move wins from here.") and hinted.contains("Player 2 to move")
   expect seat.cursor() == only(0, :color(:blue))
 
-  played = seat.press("\r")
+  played = seat.press(enter)
   expect not played.contains("No move wins") and played.contains("only blue: removes nothing")
-  expect seat.press("\r") == played
+  expect seat.press(enter) == played
   expect seat.play(only(0, :material(:wood))).contains("Player 1 won the practice!")
 }
 
 test "between friends, u takes back one move at a time" {
   var seat = Seat.after_first_round()
   start = seat.press("{up}p")
-  _ = seat.press("?\r\r")
+  _ = seat.press("?{enter}{enter}")
   _ = seat.play(only(0, :material(:wood)))
 
   screen = seat.press("u")
@@ -170,16 +171,16 @@ test "between friends, u takes back one move at a time" {
 test "u takes back a move with the computer's reply, whether that's picked or played" {
   var seat = trying_hide_gold()
   start = seat.press("")
-  _ = seat.press("\r")
+  _ = seat.press(enter)
   _ = seat.wait(2s)
   before = seat.aim_at(only_red)
   expect before.contains("Kitchen: 14 goods") and before.contains("You can force a win")
 
-  expect seat.press("\r").contains(" picks ")
+  expect seat.press(enter).contains(" picks ")
   _ = seat.wait(1s)
   expect seat.press("u") == before and seat.wait(5s) == before
 
-  _ = seat.press("\r")
+  _ = seat.press(enter)
   expect seat.wait(2s).contains("Head Buyer won the practice!")
   expect seat.press("u") == before
   expect seat.press("u") == start and seat.press("u") == start
@@ -187,9 +188,9 @@ test "u takes back a move with the computer's reply, whether that's picked or pl
 
 test "a move that's taken back and played again gives the computer its whole pause" {
   var seat = trying_hide_gold()
-  screen = seat.press("\r")
+  screen = seat.press(enter)
   _ = seat.wait(1999ms)
-  expect seat.press("u\r") == screen and seat.wait(1999ms) == screen
+  expect seat.press("u{enter}") == screen and seat.wait(1999ms) == screen
   expect seat.wait(1ms).contains("Your move")
 }
 
@@ -202,8 +203,8 @@ test "the review and the practice list all of their keys" {
 
   always = "u undo p leave Esc menu q quit"
   expect listed_keys(seat.press("p")) == "←↑↓→ look Space flip Enter play ? hint {always}"
-  expect listed_keys(seat.press("\r")) == "Enter don't wait {always}"
-  expect listed_keys(seat.press("\r")) == always
+  expect listed_keys(seat.press(enter)) == "Enter don't wait {always}"
+  expect listed_keys(seat.press(enter)) == always
 
   _ = seat.press("pn")
   _ = seat.finish_round()
@@ -279,7 +280,7 @@ fn expect_hints_to_win(edit seat: Seat) {
       expect screen.contains(" picks {filter_name(seat.cursor().filter)}…")
     }
 
-    screen = seat.press("\r")
+    screen = seat.press(enter)
   }
 
   expect screen.contains("{opener} won the practice!")
@@ -305,11 +306,11 @@ test "the top line, the prompt and the winner are in their players' colors" {
   _ = seat.press("{up}p")
   expect seat.style_of(top_row, "Player 1 can force a win").color == :cyan
   expect seat.style_of(message_row, "Player 2 to move").color == :magenta
-  _ = seat.press("\r?\r")
+  _ = seat.press("{enter}?{enter}")
   expect seat.style_of(message_row, "Player 1 won the practice!").color == :cyan
 
   seat = Seat.after_losing()
-  _ = seat.press("bp\r")
+  _ = seat.press("bp{enter}")
   expect seat.style_of(top_row, "Head Buyer can force a win").color == :magenta
   _ = seat.wait(2s)
   expect seat.style_of(message_row, "Head Buyer won the practice!").color == :magenta
@@ -327,7 +328,7 @@ test "a hint is bold, and green only if a move wins" {
 
 test "after a practice the computer chooses as it would have, and a real round has no help" {
   var seat = Seat.after_losing()
-  _ = seat.press(each("", "b{right}{right}p\r\r?\r\r?\rp"))
+  _ = seat.press(each("", "b{right}{right}p{enter}{enter}?{enter}{enter}?{enter}p"))
   _ = seat.press("n")
   picked = seat.play(only_red)
   expect ["only tin", "only play", "only storage", "only display", "hide clay"].any(
@@ -352,7 +353,7 @@ test "this match and the next go just the same however they're practiced" (
   review = steady.finish_round()
   var practiced = copy steady
   _ = practiced.press("{up.repeat(choices[0] % 4)}p")
-  keys = [right, " ", "\r", "j\r", "?", "?\r", "u", "n", "b", "pp"]
+  keys = [right, " ", enter, "j{enter}", "?", "?{enter}", "u", "n", "b", "pp"]
   for choice in choices {
     _ = practiced.press(keys[choice % keys.size])
     expect practiced.wait(1s).starts_with(" Practice")
@@ -363,5 +364,5 @@ test "this match and the next go just the same however they're practiced" (
   expect practiced.finish_round() == steady.finish_round()
   expect practiced.game().duel.round == steady.game().duel.round
   expect practiced.press(escape) == steady.press(escape)
-  expect practiced.press("j\ry") == steady.press("j\ry")
+  expect practiced.press("j{enter}y") == steady.press("j{enter}y")
 }

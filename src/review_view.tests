@@ -2,6 +2,7 @@ import random
 import ./app { opponents }
 import ./catalog { Move, after_move, legal_moves }
 import ./goods { Tag }
+import ./keyboard { down, escape, left, right, up }
 import ./review { losing_turn }
 import ./round { Round }
 import ./samples { hide, only }
@@ -9,7 +10,7 @@ import ./screens {
   color_of, expect_preview, first_panel_row, goods_marked, keys_row, listing, message_row,
   panel_lines, squeezed,
 }
-import ./seat { Seat, down, escape, left, right, up }
+import ./seat { Seat }
 import ./shop { department_title, filter_name }
 import ./solver { Solver }
 

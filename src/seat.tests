@@ -5,17 +5,11 @@ import ./app { App, opponents }
 import ./catalog { Catalog, Move, legal_moves }
 import ./computer { Level }
 import ./game { Game }
+import ./keyboard { down, enter, right, tab }
 import ./opponent { Opponent }
 import ./samples { hide, only }
 import ./solver { Solver }
 import ./view
-
-pub const up = "\x1b[A"
-pub const down = "\x1b[B"
-pub const left = "\x1b[D"
-pub const right = "\x1b[C"
-pub const escape = "\x1b"
-pub const shift_tab = "\x1b[Z"
 
 pub data Seat { app: App, session: ui.Session }
 
@@ -26,7 +20,7 @@ pub fn Seat.new(seed: u64 = 1) -> Seat {
 pub fn Seat.against(opponent: Opponent, seed: u64 = 1) -> Seat {
   var seat = Seat.new(seed)
   while opponents[seat.app.menu_row] != opponent { _ = seat.press(down) }
-  _ = seat.press("\r")
+  _ = seat.press(enter)
   seat
 }
 
@@ -52,7 +46,7 @@ pub fn Seat.after_losing() -> Seat {
 pub fn Seat.in_second_round(level: Level = :hard) -> Seat {
   var seat = Seat.against(:computer(level), seed: 21)
   _ = seat.play(only(0, :color(:red)))
-  expect seat.press("\rn").contains("Round 2")
+  expect seat.press("{enter}n").contains("Round 2")
   seat
 }
 
@@ -98,7 +92,7 @@ fn Seat.render(edit self) -> Frame {
 // Steers the cursor to a move with the keys, and returns the screen that previews it.
 pub fn Seat.aim_at(edit self, move: Move) -> Text {
   played = @game().duel.round.turns.size
-  while @cursor().department != move.department { _ = @press("\t") }
+  while @cursor().department != move.department { _ = @press(tab) }
   if @cursor().filter.mode != move.filter.mode { _ = @press(" ") }
   for step in 1..=16 {
     if @cursor() == move { break }
@@ -111,7 +105,7 @@ pub fn Seat.aim_at(edit self, move: Move) -> Text {
 
 pub fn Seat.play(edit self, move: Move) -> Text {
   _ = @aim_at(move)
-  @press("\r")
+  @press(enter)
 }
 
 // Plays until the round is over. A person steers to the move that `choose` gives, and the computer
@@ -126,7 +120,7 @@ pub fn Seat.play_each_turn(edit self, choose: fn(Catalog) -> Move?, take_turn: f
 
 // Plays the round out with Enter, and returns the screen that ends it.
 pub fn Seat.finish_round_by(edit self, choose: fn(Catalog) -> Move?) -> Text {
-  @play_each_turn(choose, (edit seat) => { _ = seat.press("\r") })
+  @play_each_turn(choose, (edit seat) => { _ = seat.press(enter) })
   @press("")
 }
 

@@ -2,12 +2,13 @@ import ./app { opponents }
 import ./catalog { Catalog, Move, after_move, legal_moves }
 import ./computer { Level }
 import ./goods { Filter, Mode, all_tags }
+import ./keyboard { down, enter, escape, left, right, shift_tab, tab, up }
 import ./samples { hide, only }
 import ./screens {
   color_of, expect_preview, expect_tag_counts, goods_marked, keys_row, listing, message_row,
   top_row,
 }
-import ./seat { Seat, down, escape, left, right, shift_tab, up }
+import ./seat { Seat }
 import ./shop { department_title }
 import ./solver { Solver }
 
@@ -15,7 +16,7 @@ import ./solver { Solver }
 fn facing_a_reply(level: Level) -> Seat {
   var seat = Seat.against(:computer(level)), solver = Solver.new()
   _ = seat.aim_at(solver.winning_moves(seat.game().duel.round.catalog)[0])
-  _ = seat.press("\r")
+  _ = seat.press(enter)
   seat
 }
 
@@ -24,7 +25,7 @@ test "Enter leaves just the goods that the preview showed, and passes the turn" 
   preview = seat.press("{down}{right} ")
   expect preview.contains("Kitchen, hide tin: keeps") and preview.contains("Player 1 to move")
 
-  screen = seat.press("\r")
+  screen = seat.press(enter)
   expect goods_marked(preview, "●") == listing(0, seat.game().duel.round.catalog[0])
   expect screen.contains("Player 2 to move")
   expect screen.contains("Player 1 played hide tin in Kitchen")
@@ -49,7 +50,7 @@ test "the computer's turn has room for the most goods that a first move can leav
   gentlest =
     legal_moves(start).max_by(move => after_move(start, move)[0].size) else panic("no move")
   _ = seat.aim_at(gentlest)
-  screen = seat.press("\r")
+  screen = seat.press(enter)
   expect screen.contains(" picks ") and seat.game().duel.round.catalog[0].size == 22
   expect_preview(screen, seat.game().duel.round.catalog, seat.game().cursor)
 }
@@ -63,7 +64,7 @@ fn expect_preview_to_be_played(edit seat: Seat) {
   expect seat.highlighted().contains("{department_title(move.department)}: ")
   expect screen.lines()[keys_row].ends_with("q quit")
 
-  _ = seat.press("\r")
+  _ = seat.press(enter)
   kept = seat.game().duel.round.catalog[move.department]
   expect goods_marked(screen, "●") == listing(move.department, kept)
 }
@@ -78,7 +79,7 @@ test "on every turn of a match, the screen previews the move that Enter then pla
 
 test "an illegal filter isn't played" {
   var seat = Seat.against(:friend)
-  screen = seat.press("\r\r")
+  screen = seat.press("{enter}{enter}")
   expect seat.game().duel.round.turns.size == 1
   expect screen.contains("removes nothing") and screen.contains("Player 2 to move")
 }
@@ -93,8 +94,8 @@ test "the second round has two departments, and Tab goes around them" {
   expect seat.press("n").contains("Round 1")
   expect seat.finish_round().contains("won the round!")
   expect seat.press("n").contains("Round 2")
-  expect seat.press("\t").contains("Garden, only red")
-  expect seat.press("\t").contains("Kitchen, only red")
+  expect seat.press(tab).contains("Garden, only red")
+  expect seat.press(tab).contains("Kitchen, only red")
   expect seat.press(shift_tab).contains("Garden, only red")
 }
 
@@ -103,13 +104,13 @@ test "with three departments, Tab and Shift-Tab go opposite ways" {
   seat.skip_rounds(2)
   expect seat.press(shift_tab).contains("Study, only red")
   expect seat.press(shift_tab).contains("Garden, only red")
-  expect seat.press("\t").contains("Study, only red")
+  expect seat.press(tab).contains("Study, only red")
 }
 
 test "a window that's too small says so, and no move is played unseen" {
   var seat = Seat.against(:friend)
   seat.session.resize(each((79, 24), (80, 23)))
-  expect seat.press("\r").contains("Make the window at least 80 by 24")
+  expect seat.press(enter).contains("Make the window at least 80 by 24")
   expect seat.game().duel.round.turns.is_empty()
   _ = seat.press("qy")
   expect seat.session.has_quit()
@@ -119,9 +120,9 @@ test "in a window that's too small, the computer waits and Esc does nothing" {
   var seat = facing_a_reply(:hard)
   preview = seat.press("")
   seat.session.resize((80, 23))
-  _ = seat.press("\x1b")
+  _ = seat.press(escape)
   seat.session.advance(1m)
-  _ = seat.press("\r")
+  _ = seat.press(enter)
   seat.session.resize((80, 24))
   expect seat.press("") == preview
 }
@@ -134,7 +135,7 @@ test "the menu's cursor wraps around, and each row starts the opponent that it n
     (up, "▸ A friend        two players", "Player 1 0 : 0 Player 2"),
   )
   var seat = Seat.new()
-  expect seat.press(keys).contains(row) and seat.press("\r").contains(heading)
+  expect seat.press(keys).contains(row) and seat.press(enter).contains(heading)
 }
 
 test "the menu has the rules and every opponent, and Esc goes back to it" {
@@ -146,15 +147,15 @@ test "the menu has the rules and every opponent, and Esc goes back to it" {
     expect menu.contains(text)
   }
 
-  expect seat.press("jj\r").contains("You 0 : 0 Head Buyer")
-  expect seat.press("\x1b").contains("▸ Resume")
+  expect seat.press("jj{enter}").contains("You 0 : 0 Head Buyer")
+  expect seat.press(escape).contains("▸ Resume")
 }
 
 test "the computer previews its move for two seconds, whatever is pressed, and then plays it" {
   var seat = facing_a_reply(each(Level.all))
   preview = seat.press("")
   expect preview.contains(" picks ")
-  expect seat.press("{down}{right} \t") == preview
+  expect seat.press("{down}{right} {tab}") == preview
 
   seat.session.advance(1999ms)
   expect seat.press("") == preview
@@ -168,7 +169,7 @@ test "the computer previews its move for two seconds, whatever is pressed, and t
 fn expect_only_the_reply_to_be_timed(edit seat: Seat) {
   played = seat.game().duel.round.turns.size
   seat.session.advance(1m)
-  _ = seat.press("\r")
+  _ = seat.press(enter)
   expect seat.game().duel.round.turns.size == played + 1
 
   seat.session.advance(2s)
@@ -184,12 +185,12 @@ test "the computer takes each of its turns by itself, and never the person's" {
 
 test "the computer answers in the department that was played in, and not one that was previewed" {
   var seat = Seat.in_second_round()
-  expect seat.press("\t").contains("Garden, only red")
+  expect seat.press(tab).contains("Garden, only red")
   picked = seat.play(hide(0, :purpose(:storage)))
   expect picked.contains("Head Buyer picks only tin")
   expect picked.contains("Kitchen, only tin: keeps 1, removes 8")
   _ = seat.press(escape)
-  expect seat.press("\r") == picked
+  expect seat.press(enter) == picked
 }
 
 test "the same shelf stays on the screen until its department is finished" {
@@ -265,8 +266,8 @@ test "whatever keys are pressed, the review is there just when the round is over
   choices: [u8; 60],
 ) {
   var seat = Seat.new(seed)
-  _ = seat.press("j".repeat(choices[0] % 4) + "\r")
-  keys = [up, down, right, "h", " ", "\t", "\r", "j\r", "l\r", "\t\r", "b", "n"]
+  _ = seat.press("j".repeat(choices[0] % 4) + enter)
+  keys = [up, down, right, "h", " ", tab, enter, "j{enter}", "l{enter}", "{tab}{enter}", "b", "n"]
   for choice in choices {
     screen = seat.press(keys[choice % keys.size])
     expect screen.contains("↑↓ browse") == legal_moves(seat.game().duel.round.catalog).is_empty()
@@ -282,17 +283,17 @@ test "the score and each turn's prompt are in their players' colors" {
 
     mover = game.duel.round.to_move
     expect seat.style_of(message_row, game.name_of(mover)).color == color_of(mover)
-    _ = seat.press("\r")
+    _ = seat.press(enter)
   }
 }
 
 test "the menu and each kind of turn list their keys on the last row" {
   var seat = Seat.new(21)
   expect seat.press("").lines()[keys_row] == " ↑↓ opponent  Enter start  q quit"
-  expect seat.press("jj\r").lines()[keys_row]
+  expect seat.press("jj{enter}").lines()[keys_row]
     == " ←↑↓→ preview  Space only/hide  Enter play  Esc menu  q quit"
   expect seat.play(only(0, :color(:red))).lines()[keys_row] == " Enter don't wait  Esc menu  q quit"
-  expect seat.press("\rn").lines()[keys_row]
+  expect seat.press("{enter}n").lines()[keys_row]
     == " ←↑↓→ preview  Space only/hide  Enter play  Tab department  Esc menu  q quit"
 }
 
