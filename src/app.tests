@@ -66,7 +66,7 @@ test "the computer waits while the players are away, and then previews its move 
 
   seat.session.advance(1ms)
   expect seat.press("").contains("You 0 : 1 Head Buyer")
-  expect seat.game().duel.round.turns[1].move == only(0, :material(:clay))
+  expect seat.round().turns[1].move == only(0, :material(:clay))
 }
 
 test "starting another match asks first, and goes ahead only at y" {
@@ -81,7 +81,7 @@ test "starting another match asks first, and goes ahead only at y" {
   expect seat.press(each("n", escape)) == menu
 
   screen = seat.press("{enter}y")
-  round = seat.game().duel.round
+  round = seat.round()
   expect screen.contains("Round 1") and screen.contains("You 0 : 0 Head Buyer")
   expect round.catalog[0].size == 24 and round.turns.is_empty() and not screen.contains("Abandon")
   expect_preview(screen, round.catalog, seat.game().cursor)
@@ -135,7 +135,7 @@ test "a question hides nothing but the key hints" {
   asked = seat.press("q")
   expect asked.lines()[..keys_row] == screen.lines()[..keys_row]
     and asked.lines()[keys_row].trim() == quit_question
-  expect_preview(asked, seat.game().duel.round.catalog, seat.game().cursor)
+  expect_preview(asked, seat.round().catalog, seat.game().cursor)
 }
 
 test "a question shows in a window that's too small, and can be answered there" {

@@ -29,7 +29,7 @@ test "p plays on from the review's alternative, and then brings the review back"
   screen = seat.press("p")
   expect top_words(screen) == "Practice · Round 1 You can force a win"
   expect screen.contains("Kitchen, hide gold: keeps 16, removes 8") and screen.contains("Your move")
-  expect_preview(screen, seat.game().duel.round.turns[0].before, hide(0, :color(:gold)))
+  expect_preview(screen, seat.round().turns[0].before, hide(0, :color(:gold)))
   expect seat.press(enter).contains("Head Buyer picks hide storage")
   expect seat.wait(2s).contains("Head Buyer played hide storage")
 
@@ -86,7 +86,7 @@ test "a practice of a later round has all of its departments" {
   var seat = Seat.after_first_round()
   _ = seat.press("n")
   _ = seat.finish_round()
-  turn = seat.game().duel.round.turns[0]
+  turn = seat.round().turns[0]
   screen = seat.press("{up.repeat(30)}p")
   expect screen.contains("Practice · Round 2") and screen.contains("Player 2 to move")
   expect screen.contains("Kitchen: 16 goods") and screen.contains("Garden: 16 goods")
@@ -109,7 +109,7 @@ test "the top line follows the moves that are played, and never the preview" {
 
 test "hints go round all the winning moves, and play nothing" {
   var seat = Seat.after_losing(), hinted = List<Move>()
-  start = seat.game().duel.round.turns[0].before
+  start = seat.round().turns[0].before
   expect top_words(seat.press("bp")).ends_with("You can force a win") and seat.cursor() == only_red
 
   for _ in 0..7 {
@@ -262,7 +262,7 @@ test "hints cover every department, and after u the computer answers the move th
 // Practices the round from its first move, and plays each hint that's given. The opener can always
 // force a win, so that has to win, whatever the other player does.
 fn expect_hints_to_win(edit seat: Seat) {
-  opener = seat.game().name_of(seat.game().duel.round.turns[0].player)
+  opener = seat.game().name_of(seat.round().turns[0].player)
   var screen = seat.press("{up.repeat(30)}p")
   while not screen.contains("won the practice!") {
     round = seat.app.practice?.round else panic("the practice was dropped")
@@ -298,7 +298,7 @@ test "in every round, following the hints wins, and the screen has room for it a
     expect_hints_to_win(edit seat)
   }
 
-  expect seat.game().duel.round.catalog.size == if opponent is :friend { 4 } else { 3 }
+  expect seat.round().catalog.size == if opponent is :friend { 4 } else { 3 }
 }
 
 test "the top line, the prompt and the winner are in their players' colors" {
@@ -362,7 +362,7 @@ test "this match and the next go just the same however they're practiced" (
   expect practiced.press("p{down.repeat(3)}") == review
   expect practiced.press("n") == steady.press("n")
   expect practiced.finish_round() == steady.finish_round()
-  expect practiced.game().duel.round == steady.game().duel.round
+  expect practiced.round() == steady.round()
   expect practiced.press(escape) == steady.press(escape)
   expect practiced.press("j{enter}y") == steady.press("j{enter}y")
 }

@@ -17,7 +17,7 @@ import ./solver { Solver }
 test "after a round, b goes back to the move that lost it, and shows what would have won" {
   var seat = Seat.against(:computer(:hard))
   ending = seat.finish_round()
-  round = seat.game().duel.round
+  round = seat.round()
   at = losing_turn(round) else panic("the opener always has a win")
   expect ending.contains("Head Buyer won the round! Move {at + 1} lost it")
   expect ending.contains("keeps 1, removes")
@@ -32,14 +32,14 @@ test "after a round, b goes back to the move that lost it, and shows what would 
   alternative = seat.press(right)
   expect alternative.contains("Instead, {move_name(better)} wins")
   expect alternative.contains("Kitchen, {filter_name(better.filter)}: keeps")
-  expect seat.game().duel.round == round
+  expect seat.round() == round
 }
 
 test "every move of a long round can be browsed" {
   var seat = Seat.against(:friend)
   seat.skip_rounds(2)
   var screen = seat.finish_round()
-  turns = seat.game().duel.round.turns
+  turns = seat.round().turns
   expect turns.size > 4
   for at, turn in reverse turns {
     expect screen.lines()
@@ -97,7 +97,7 @@ fn expect_colors(edit seat: Seat, remarks: [Text]) {
 // Goes once around the other moves that would have won on the turn that's showing. Each comes with
 // the count of all that win there.
 fn expect_alternatives(edit seat: Seat, at: Size, edit solver: Solver) {
-  turn = seat.game().duel.round.turns[at]
+  turn = seat.round().turns[at]
   winning =
     legal_moves(turn.before).filter(move => not solver.is_won(after_move(turn.before, move)))
   others = winning.filter(move => move != turn.move)
@@ -130,7 +130,7 @@ fn count_shown(screen: Str) -> Int {
 
 // Browses a finished round from its last move to its first, and then to the one that lost it.
 fn expect_review(edit seat: Seat) {
-  (game, round) = (seat.game(), seat.game().duel.round)
+  (game, round) = (seat.game(), seat.round())
   var solver = Solver.new()
   remarks = fair_remarks(round, edit solver)
   blamed = remarks.find("lost the round")
@@ -163,7 +163,7 @@ fn expect_review(edit seat: Seat) {
     expect_preview(seat.press(""), round.turns[at].before, round.turns[at].move)
   }
 
-  expect seat.game().duel.round == round
+  expect seat.round() == round
 }
 
 test "each round's review shows its own moves, in their departments, and judges them rightly" {
@@ -203,7 +203,7 @@ test "browsing leaves an alternative, and shows the move that was played" {
 test "the move that won the round isn't offered instead of itself" {
   var seat = Seat.against(:friend)
   _ = seat.finish_round()
-  last = seat.game().duel.round.turns.last() else panic("a round has moves")
+  last = seat.round().turns.last() else panic("a round has moves")
   for _ in legal_moves(last.before) {
     expect not seat.press(right).contains("Instead, {move_name(last.move)} wins")
   }

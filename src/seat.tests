@@ -7,6 +7,7 @@ import ./computer { Level }
 import ./game { Game }
 import ./keyboard { down, enter, right, tab }
 import ./opponent { Opponent }
+import ./round { Round }
 import ./samples { hide, only }
 import ./solver { Solver }
 import ./view
@@ -62,6 +63,9 @@ pub fn Seat.after_losing_second_round() -> Seat {
 
 pub fn Seat.game(self) -> Game { @app.game else panic("no match has started") }
 
+// This is the match's round, even during a practice.
+pub fn Seat.round(self) -> Round { @game().duel.round }
+
 // This is the practice's cursor if there is one, and otherwise the match's.
 pub fn Seat.cursor(self) -> Move { @app.practice?.cursor else @game().cursor }
 
@@ -91,7 +95,7 @@ fn Seat.render(edit self) -> Frame {
 
 // Steers the cursor to a move with the keys, and returns the screen that previews it.
 pub fn Seat.aim_at(edit self, move: Move) -> Text {
-  played = @game().duel.round.turns.size
+  played = @round().turns.size
   while @cursor().department != move.department { _ = @press(tab) }
   if @cursor().filter.mode != move.filter.mode { _ = @press(" ") }
   for step in 1..=16 {
@@ -99,7 +103,7 @@ pub fn Seat.aim_at(edit self, move: Move) -> Text {
     _ = @press(if step % 4 == 0 { down } else { right })
   }
 
-  expect @cursor() == move and @game().duel.round.turns.size == played
+  expect @cursor() == move and @round().turns.size == played
   @press("")
 }
 
@@ -111,8 +115,8 @@ pub fn Seat.play(edit self, move: Move) -> Text {
 // Plays until the round is over. A person steers to the move that `choose` gives, and the computer
 // keeps its own. Then `take_turn` has to play it.
 pub fn Seat.play_each_turn(edit self, choose: fn(Catalog) -> Move?, take_turn: fn(edit Seat)) {
-  while not legal_moves(@game().duel.round.catalog).is_empty() {
-    move = choose(@game().duel.round.catalog) else panic("no move was chosen")
+  while not legal_moves(@round().catalog).is_empty() {
+    move = choose(@round().catalog) else panic("no move was chosen")
     if not @game().is_computers_turn() { _ = @aim_at(move) }
     take_turn(edit self)
   }

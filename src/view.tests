@@ -15,7 +15,7 @@ import ./solver { Solver }
 // Plays a winning first move, after which the computer's reply can't end the round.
 fn facing_a_reply(level: Level) -> Seat {
   var seat = Seat.against(:computer(level)), solver = Solver.new()
-  _ = seat.aim_at(solver.winning_moves(seat.game().duel.round.catalog)[0])
+  _ = seat.aim_at(solver.winning_moves(seat.round().catalog)[0])
   _ = seat.press(enter)
   seat
 }
@@ -26,7 +26,7 @@ test "Enter leaves just the goods that the preview showed, and passes the turn" 
   expect preview.contains("Kitchen, hide tin: keeps") and preview.contains("Player 1 to move")
 
   screen = seat.press(enter)
-  expect goods_marked(preview, "●") == listing(0, seat.game().duel.round.catalog[0])
+  expect goods_marked(preview, "●") == listing(0, seat.round().catalog[0])
   expect screen.contains("Player 2 to move")
   expect screen.contains("Player 1 played hide tin in Kitchen")
 }
@@ -34,7 +34,7 @@ test "Enter leaves just the goods that the preview showed, and passes the turn" 
 test "the whole screen has room for every good of the first round, under every filter" {
   var seat = Seat.against(each(opponents))
   seat.session.resize(each((80, 24), (81, 25), (200, 60)))
-  catalog = seat.game().duel.round.catalog
+  catalog = seat.round().catalog
   expect catalog[0].size == 24
   for mode in Mode.all {
     for tag in all_tags {
@@ -46,26 +46,26 @@ test "the whole screen has room for every good of the first round, under every f
 
 test "the computer's turn has room for the most goods that a first move can leave" {
   var seat = Seat.against(:computer(:easy), seed: 7)
-  start = seat.game().duel.round.catalog
+  start = seat.round().catalog
   gentlest =
     legal_moves(start).max_by(move => after_move(start, move)[0].size) else panic("no move")
   _ = seat.aim_at(gentlest)
   screen = seat.press(enter)
-  expect screen.contains(" picks ") and seat.game().duel.round.catalog[0].size == 22
-  expect_preview(screen, seat.game().duel.round.catalog, seat.game().cursor)
+  expect screen.contains(" picks ") and seat.round().catalog[0].size == 22
+  expect_preview(screen, seat.round().catalog, seat.game().cursor)
 }
 
 fn last_legal_move(catalog: Catalog) -> Move? { legal_moves(catalog).last() }
 
 fn expect_preview_to_be_played(edit seat: Seat) {
-  (before, move, screen) = (seat.game().duel.round.catalog, seat.game().cursor, seat.press(""))
+  (before, move, screen) = (seat.round().catalog, seat.game().cursor, seat.press(""))
   expect_preview(screen, before, move)
   expect_tag_counts(screen, before, move)
   expect seat.highlighted().contains("{department_title(move.department)}: ")
   expect screen.lines()[keys_row].ends_with("q quit")
 
   _ = seat.press(enter)
-  kept = seat.game().duel.round.catalog[move.department]
+  kept = seat.round().catalog[move.department]
   expect goods_marked(screen, "●") == listing(move.department, kept)
 }
 
@@ -80,7 +80,7 @@ test "on every turn of a match, the screen previews the move that Enter then pla
 test "an illegal filter isn't played" {
   var seat = Seat.against(:friend)
   screen = seat.press("{enter}{enter}")
-  expect seat.game().duel.round.turns.size == 1
+  expect seat.round().turns.size == 1
   expect screen.contains("removes nothing") and screen.contains("Player 2 to move")
 }
 
@@ -111,7 +111,7 @@ test "a window that's too small says so, and no move is played unseen" {
   var seat = Seat.against(:friend)
   seat.session.resize(each((79, 24), (80, 23)))
   expect seat.press(enter).contains("Make the window at least 80 by 24")
-  expect seat.game().duel.round.turns.is_empty()
+  expect seat.round().turns.is_empty()
   _ = seat.press("qy")
   expect seat.session.has_quit()
 }
@@ -162,15 +162,15 @@ test "the computer previews its move for two seconds, whatever is pressed, and t
 
   seat.session.advance(1ms)
   expect seat.press("").contains("Your move")
-  expect goods_marked(preview, "●") == listing(0, seat.game().duel.round.catalog[0])
+  expect goods_marked(preview, "●") == listing(0, seat.round().catalog[0])
 }
 
 // However long a person waits, only Enter plays their move, and the reply then comes by itself.
 fn expect_only_the_reply_to_be_timed(edit seat: Seat) {
-  played = seat.game().duel.round.turns.size
+  played = seat.round().turns.size
   seat.session.advance(1m)
   _ = seat.press(enter)
-  expect seat.game().duel.round.turns.size == played + 1
+  expect seat.round().turns.size == played + 1
 
   seat.session.advance(2s)
   expect not seat.press("").contains(" picks ")
@@ -180,7 +180,7 @@ test "the computer takes each of its turns by itself, and never the person's" {
   var seat = Seat.against(:computer(:hard))
   seat.skip_rounds(1)
   seat.play_each_turn(last_legal_move, expect_only_the_reply_to_be_timed)
-  expect seat.game().duel.round.turns.size >= 4
+  expect seat.round().turns.size >= 4
 }
 
 test "the computer answers in the department that was played in, and not one that was previewed" {
@@ -215,14 +215,14 @@ test "the easier opponents answer in the same department too" {
   var seat = Seat.in_second_round(each(Level.easy, Level.medium))
   department: Size = each(0, 1)
   screen = seat.play(hide(department, :color(:red)))
-  catalog = seat.game().duel.round.catalog
+  catalog = seat.round().catalog
   expect seat.cursor().department == department and legal_moves(catalog).has(seat.cursor())
   expect_preview(screen, catalog, seat.cursor())
 }
 
 test "the Head Buyer leaves a department just when all of its winning moves are elsewhere" {
   start = Seat.in_second_round()
-  catalog = start.game().duel.round.catalog
+  catalog = start.round().catalog
   var solver = Solver.new(), departures = 0
   for move in legal_moves(catalog).filter(move => move.filter.mode is :only) {
     var seat = copy start
@@ -270,7 +270,7 @@ test "whatever keys are pressed, the review is there just when the round is over
   keys = [up, down, right, "h", " ", tab, enter, "j{enter}", "l{enter}", "{tab}{enter}", "b", "n"]
   for choice in choices {
     screen = seat.press(keys[choice % keys.size])
-    expect screen.contains("↑↓ browse") == legal_moves(seat.game().duel.round.catalog).is_empty()
+    expect screen.contains("↑↓ browse") == legal_moves(seat.round().catalog).is_empty()
   }
 }
 
