@@ -40,7 +40,7 @@
 - A practice doesn't change what `--seed` deals in later matches either.
 - The review and the practice list all of their keys on one row, even at 80 by 24.
 - Once there's a match, finished or not, the menu opens on Resume, which is above the opponents and gives the match's round, names and score, even during a practice.
-- A question takes the place of the key hints, so it hides no good. y goes ahead, n or Esc takes it away, and the game's other keys do nothing.
+- A question takes the place of the row of keys, so it hides no good. y goes ahead, n or Esc takes it away, and the game's other keys do nothing.
 - In a window that's too small, the match waits and only q works. A question shows there too, and can be answered.
 - Nothing is saved between runs.
 - The mouse is left to the terminal, so text can be selected as usual.

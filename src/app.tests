@@ -129,7 +129,7 @@ test "q doesn't ask when there's no match, or a finished one" {
   expect seat.session.has_quit()
 }
 
-test "a question hides nothing but the key hints" {
+test "a question hides nothing but the row of keys" {
   var seat = Seat.against(:friend, seed: 21)
   screen = seat.press("")
   asked = seat.press("q")

@@ -21,18 +21,22 @@ pub fn is_pressed_toward(direction: Direction) -> Bool {
   ui.is_pressed(arrow) or ui.is_pressed(letter)
 }
 
-pub fn match_hints(take hints: List<(Str, Str)>) {
-  key_hints(hints + [("Esc", "menu"), ("q", "quit")])
+// The name of a key, or of several, and what it does.
+pub type KeyLabel = (Str, Str)
+
+// Adds the two keys that leave any screen of a match or a practice.
+pub fn key_line_with_exits(take labels: List<KeyLabel>) {
+  key_line(labels + [("Esc", "menu"), ("q", "quit")])
 }
 
 // Lists keys and what they do. Unlike `ui.key_help`, it can give several keys one entry.
-pub fn key_hints(hints: [(Str, Str)]) {
+pub fn key_line(labels: [KeyLabel]) {
   // The entries close up if they'd otherwise be cut off in the narrowest window.
-  width = hints.sum(((key, action)) => " {key} {action} ".char_count())
+  width = labels.sum(((key, action)) => " {key} {action} ".char_count())
   gap = if width <= min_columns { " " } else { "" }
 
   var runs = List<Run>()
-  for (key, action) in hints {
+  for (key, action) in labels {
     runs.push(Run { text: " {key}", style: strong })
     runs.push(Run { text: " {action}{gap}", style: muted })
   }

@@ -1,7 +1,7 @@
 // The screen of a match, and its keys: the score, above a round or its review.
 import extra/term_ui as ui
 import ./board { preview_panel, turn_board }
-import ./controls { match_hints }
+import ./controls { key_line_with_exits }
 import ./game { Game }
 import ./review_view { review_keys, review_screen }
 import ./shop { shop_name }
@@ -45,5 +45,5 @@ pub fn match_keys(edit game: Game) {
     none => {}
   }
 
-  match_hints(turn_key_labels(game.opponent, game.duel.round, :full))
+  key_line_with_exits(turn_key_labels(game.opponent, game.duel.round, :full))
 }

@@ -1,7 +1,7 @@
 // The menu's screen, and its keys.
 import extra/term_ui as ui
 import ./app { App }
-import ./controls { is_pressed_toward, key_hints }
+import ./controls { is_pressed_toward, key_line }
 import ./game { Game }
 import ./opponent { Opponent }
 import ./shop { shop_name }
@@ -55,5 +55,5 @@ pub fn menu_keys(edit app: App) {
   if ui.is_pressed(:enter) { app.choose_in_menu() }
 
   action = if app.menu()[app.menu_row] is :resume { "resume" } else { "start" }
-  key_hints([("↑↓", "opponent"), ("Enter", action), ("q", "quit")])
+  key_line([("↑↓", "opponent"), ("Enter", action), ("q", "quit")])
 }

@@ -4,7 +4,7 @@ import extra/tui { Run }
 import ./advice { win_wording }
 import ./board { preview_panel, turn_board }
 import ./catalog { Catalog, Move }
-import ./controls { match_hints }
+import ./controls { KeyLabel, key_line_with_exits }
 import ./practice { Practice }
 import ./styles { good_news, player_style, strong }
 import ./turn_view { turn_input, turn_key_labels, turn_line }
@@ -59,7 +59,7 @@ pub fn practice_keys(edit practice: Practice) {
   if ui.is_pressed(:char('u')) { practice.take_back() }
   if ui.is_pressed(:char('?')) { practice.give_hint() }
 
-  var labels = List<(Str, Str)>()
+  var labels = List<KeyLabel>()
   if practice.round.winner() is none {
     match turn_input(practice.opponent, practice.round) {
       some(:steer(steering)) => practice.steer(steering)
@@ -71,5 +71,5 @@ pub fn practice_keys(edit practice: Practice) {
     if not practice.opponent.is_computer(practice.round.to_move) { labels.push(("?", "hint")) }
   }
 
-  match_hints(labels + [("u", "undo"), ("p", "leave")])
+  key_line_with_exits(labels + [("u", "undo"), ("p", "leave")])
 }

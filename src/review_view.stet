@@ -4,7 +4,7 @@ import extra/tui { Style }
 import ./advice { win_wording }
 import ./board { department_tabs, preview_panel }
 import ./catalog { Catalog, Move }
-import ./controls { is_pressed_toward, match_hints }
+import ./controls { KeyLabel, is_pressed_toward, key_line_with_exits }
 import ./game { Game }
 import ./review { Review, Verdict }
 import ./shop { move_name }
@@ -102,12 +102,12 @@ pub fn review_keys(edit game: Game) {
   if ui.is_pressed(:char('b')) { game.go_to_losing_turn() }
 
   review = game.review else return
-  var hints: List<(Str, Str)> = [("↑↓", "browse")]
-  if review.lost_at is not none { hints.push(("b", "losing move")) }
-  if not review.notes[review.turn].alternatives.is_empty() { hints.push(("←→", "wins")) }
-  hints.push(("p", "practice"))
-  if game.duel.champion() is none { hints.push(("n", "next round")) }
-  match_hints(hints)
+  var labels: List<KeyLabel> = [("↑↓", "browse")]
+  if review.lost_at is not none { labels.push(("b", "losing move")) }
+  if not review.notes[review.turn].alternatives.is_empty() { labels.push(("←→", "wins")) }
+  labels.push(("p", "practice"))
+  if game.duel.champion() is none { labels.push(("n", "next round")) }
+  key_line_with_exits(labels)
 
   if ui.is_pressed(:char('n')) { game.start_next_round() }
 }

@@ -3,7 +3,7 @@
 import extra/term_ui as ui
 import extra/tui { Run }
 import ./catalog { Move }
-import ./controls { is_pressed_toward }
+import ./controls { KeyLabel, is_pressed_toward }
 import ./cursor { Steering }
 import ./opponent { Opponent }
 import ./round { Round }
@@ -64,11 +64,11 @@ pub table KeyWords | arrows: Str | space: Str  | tab: Str {
   short            | "look"      | "flip"      | "dept"
 }
 
-// The keys that `turn_input` listens for, each with what it does.
-pub fn turn_key_labels(opponent: Opponent, round: Round, words: KeyWords) -> List<(Str, Str)> {
+// The keys that `turn_input` listens for.
+pub fn turn_key_labels(opponent: Opponent, round: Round, words: KeyWords) -> List<KeyLabel> {
   if opponent.is_computer(round.to_move) { return [("Enter", "don't wait")] }
 
-  var labels: List<(Str, Str)> = [("←↑↓→", words.arrows), ("Space", words.space), ("Enter", "play")]
+  var labels: List<KeyLabel> = [("←↑↓→", words.arrows), ("Space", words.space), ("Enter", "play")]
   if round.catalog.size > 1 { labels.push(("Tab", words.tab)) }
   labels
 }
