@@ -93,14 +93,15 @@ pub fn App.start_practice(edit self) {
   }
 
   // The move to answer is the one that was really played before it.
-  claim if @game is some(game) and game.review is some(review) and review.turn > 0 {
-    @practice is some(practice) and practice.lead_in == game.duel.round.turns[review.turn - 1].move
+  claim if @game is some(game) and game.review is some(review) and review.browsed_at > 0 {
+    @practice is some(practice)
+      and practice.lead_in == game.duel.round.turns[review.browsed_at - 1].move
   }
 
   game = @game else return
   review = game.review else return
   turn = review.previewed_turn(game.duel.round)
-  lead_in = game.duel.round.turns.get(review.turn - 1)?.move
+  lead_in = game.duel.round.turns.get(review.browsed_at - 1)?.move
   @practice = Practice.new(game.opponent, lead_in, turn, @practice_rng.next())
 }
 

@@ -2,7 +2,7 @@
 import ./catalog { Catalog, Move }
 import ./tag_grid { Direction, neighbor }
 
-pub type Steering = toward(Direction) | switch_mode | turn_department(Int)
+pub type Steering = toward(Direction) | switch_mode | cycle_department(Int)
 
 pub fn steered(cursor: Move, steering: Steering, catalog: Catalog) -> Move {
   require cursor.department < catalog.size
@@ -12,7 +12,8 @@ pub fn steered(cursor: Move, steering: Steering, catalog: Catalog) -> Move {
   match steering {
     :toward(direction) => next.filter.tag = neighbor(cursor.filter.tag, direction)
     :switch_mode => next.filter.mode = if cursor.filter.mode is :only { :hide } else { :only }
-    :turn_department(steps) => next.department = (cursor.department + steps).floor_mod(catalog.size)
+    :cycle_department(steps) =>
+      next.department = (cursor.department + steps).floor_mod(catalog.size)
   }
 
   next

@@ -118,16 +118,16 @@ pub fn Game.play_cursor(edit self) {
   @cursor = @opponent.pick(@duel.round, @duel.round.last_department(), edit @rng) else @cursor
 }
 
-pub fn Game.browse_review(edit self, turns: Int) {
+pub fn Game.browse_review(edit self, steps: Int) {
   claim identical(@duel, old @duel)
 
-  if edit @review is some(review) { review.browse(turns) }
+  if edit @review is some(review) { review.browse(steps) }
 }
 
-pub fn Game.turn_alternative(edit self, steps: Int) {
+pub fn Game.cycle_alternative(edit self, steps: Int) {
   claim identical(@duel, old @duel)
 
-  if edit @review is some(review) { review.turn_alternative(steps) }
+  if edit @review is some(review) { review.cycle_alternative(steps) }
 }
 
 pub fn Game.go_to_losing_turn(edit self) {
@@ -135,7 +135,7 @@ pub fn Game.go_to_losing_turn(edit self) {
 
   // The players can always get back to the move that lost the round.
   claim if @review is some(shown) and shown.lost_at is some(at) {
-    shown.turn == at and shown.alternative is none
+    shown.browsed_at == at and shown.alternative is none
   }
 
   if edit @review is some(review) { review.go_to_losing_turn() }

@@ -5,7 +5,7 @@ import ./solver { Solver, can_force_win, count_of_wins, is_winning }
 
 // Finds the move that lost a finished round, which is the last one that the loser made from a won
 // position. Returns none if they never had one.
-pub fn losing_turn(round: Round) -> Size? {
+pub fn find_losing_turn(round: Round) -> Size? {
   require round.winner() is not none
 
   // The loser made it, could have forced a win instead, and handed the win over with it.
@@ -87,13 +87,13 @@ spec fn is_true_of(note: Note, turn: Turn, is_blamed: Bool) -> Bool {
 pub type Review {
   pub readonly notes: List<Note>,
   pub readonly lost_at: Size?,
-  pub readonly turn: Size,
+  pub readonly browsed_at: Size,
   // Which of that turn's alternatives is being previewed, in place of the one that was played.
   pub readonly alternative: Size? = none,
 }
-  claim @turn < @notes.size
+  claim @browsed_at < @notes.size
   claim if @lost_at is some(at) { at < @notes.size }
-  claim if @alternative is some(place) { place < @notes[@turn].alternatives.size }
+  claim if @alternative is some(place) { place < @notes[@browsed_at].alternatives.size }
 
 // All that the review says is true of this round.
 pub spec fn Review.describes(self, round: Round) -> Bool {
@@ -112,9 +112,9 @@ pub fn Review.new(round: Round) -> Review {
   require round.winner() is not none, not round.turns.is_empty()
   claim terminates
   claim result.describes(round)
-  claim result.turn == round.turns.size - 1 and result.alternative is none
+  claim result.browsed_at == round.turns.size - 1 and result.alternative is none
 
-  lost_at = losing_turn(round)
+  lost_at = find_losing_turn(round)
   var solver = Solver.new(), notes = List<Note>()
   for at, turn in round.turns {
     invariant notes.size == at
@@ -139,46 +139,47 @@ pub fn Review.new(round: Round) -> Review {
     notes.push(note)
   }
 
-  Review { notes, lost_at, turn: notes.size - 1 }
+  Review { notes, lost_at, browsed_at: notes.size - 1 }
 }
 
 // Stops at the first and last moves.
-pub fn Review.browse(edit self, turns: Int) {
+pub fn Review.browse(edit self, steps: Int) {
   claim @agrees_with(old self)
 
-  @turn = (@turn + turns).clamp(0, @notes.size - 1)
+  @browsed_at = (@browsed_at + steps).clamp(0, @notes.size - 1)
   @alternative = none
 }
 
 pub fn Review.go_to_losing_turn(edit self) {
   claim @agrees_with(old self)
-  claim if @lost_at is some(at) { @turn == at and @alternative is none }
+  claim if @lost_at is some(at) { @browsed_at == at and @alternative is none }
 
-  @turn = @lost_at else return
+  @browsed_at = @lost_at else return
   @alternative = none
 }
 
 // Goes around a ring of the move that was played and each other one that would have won.
-pub fn Review.turn_alternative(edit self, steps: Int) {
+pub fn Review.cycle_alternative(edit self, steps: Int) {
   claim @agrees_with(old self)
 
-  count = @notes[@turn].alternatives.size
+  count = @notes[@browsed_at].alternatives.size
   place = ((@alternative else count) + steps).floor_mod(count + 1)
   @alternative = if place == count { none } else { place }
 }
 
 // The turn being browsed, with the move that's being previewed in it.
 pub fn Review.previewed_turn(self, round: Round) -> Turn {
-  require @turn < round.turns.size
-  claim result.player == round.turns[@turn].player and result.before == round.turns[@turn].before
+  require @browsed_at < round.turns.size
+  claim result.player == round.turns[@browsed_at].player
+    and result.before == round.turns[@browsed_at].before
 
-  played = round.turns[@turn]
+  played = round.turns[@browsed_at]
   Turn { ..played, move: @alternative_move() else played.move }
 }
 
 pub fn Review.alternative_move(self) -> Move? {
   claim (result is none) == (@alternative is none)
-  claim if result is some(move) { @notes[@turn].alternatives.has(move) }
+  claim if result is some(move) { @notes[@browsed_at].alternatives.has(move) }
 
-  @notes[@turn].alternatives[try @alternative]
+  @notes[@browsed_at].alternatives[try @alternative]
 }

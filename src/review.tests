@@ -13,13 +13,13 @@ fn verdicts(round: Round) -> List<Verdict> { Review.new(round).notes.map(note =>
 
 test "the move that let a win go lost the round" {
   round = played([three], [only(0, :color(:red)), only(0, :material(:tin))])
-  expect losing_turn(round) == 0
+  expect find_losing_turn(round) == 0
   expect verdicts(round) == [Verdict.lost_the_round, Verdict.kept_the_win]
 }
 
 test "no move is blamed if the loser never had a win" {
   round = played([square], [only(0, :color(:red)), only(0, :material(:tin))])
-  expect losing_turn(round) is none
+  expect find_losing_turn(round) is none
   expect verdicts(round) == [Verdict.had_no_win, Verdict.kept_the_win]
 }
 
@@ -41,20 +41,20 @@ test "a mistake that the other player returned isn't the one that lost" {
 test "browsing stops at the ends, and the alternatives come back to the move that was played" {
   var review = Review.new(played([three], [only(0, :color(:red)), only(0, :material(:tin))]))
   review.browse(1)
-  expect review.turn == 1
+  expect review.browsed_at == 1
   review.browse(-5)
-  expect review.turn == 0 and review.alternative_move() is none
+  expect review.browsed_at == 0 and review.alternative_move() is none
 
-  review.turn_alternative(1)
+  review.cycle_alternative(1)
   expect review.alternative_move() == only(0, :color(:blue))
-  review.turn_alternative(-1)
+  review.cycle_alternative(-1)
   expect review.alternative_move() is none
-  review.turn_alternative(-1)
+  review.cycle_alternative(-1)
   expect review.alternative_move() == hide(0, :material(:tin))
 
   review.browse(1)
   review.go_to_losing_turn()
-  expect review.turn == 0 and review.alternative_move() is none
+  expect review.browsed_at == 0 and review.alternative_move() is none
 }
 
 test "the verdicts agree with a plain search" (shelves: SmallCatalog, choices: [u8; 9]) {

@@ -25,7 +25,7 @@ table remark(verdict: Verdict) -> (Str, Style) {
 // would have won.
 pub spec fn is_reviewing(game: Game, catalog: Catalog, move: Move) -> Bool {
   review = game.review else return false
-  turn = game.duel.round.turns.get(review.turn) else return false
+  turn = game.duel.round.turns.get(review.browsed_at) else return false
   catalog == turn.before
     and if review.alternative is none {
       move == turn.move
@@ -48,8 +48,8 @@ pub fn review_screen(game: Game) {
 
 fn turn_list(game: Game, review: Review) {
   count = review.notes.size
-  first = max(min(review.turn - 1, count - listed_turns), 0)
-  title = "Move {review.turn + 1} of {count}"
+  first = max(min(review.browsed_at - 1, count - listed_turns), 0)
+  title = "Move {review.browsed_at + 1} of {count}"
   ui.panel(title, height: :fixed(listed_turns + 2), padding: (1, 0), () => {
     for at in first..min(first + listed_turns, count) { turn_row(game, review, at) }
   })
@@ -57,7 +57,7 @@ fn turn_list(game: Game, review: Review) {
 
 fn turn_row(game: Game, review: Review, at: Size) {
   turn = game.duel.round.turns[at]
-  is_current = at == review.turn
+  is_current = at == review.browsed_at
   (text, style) = remark(review.notes[at].verdict)
   ui.row(gap: 1, () => {
     ui.label("{if is_current { "▸" } else { " " }} {at + 1}.", width: :fixed(5))
@@ -73,8 +73,8 @@ fn result_line(game: Game, review: Review) {
   proved require review.describes(game.duel.round)
 
   if review.alternative_move() is some(move) {
-    catalog = game.duel.round.turns[review.turn].before
-    count = review.notes[review.turn].win_count
+    catalog = game.duel.round.turns[review.browsed_at].before
+    count = review.notes[review.browsed_at].win_count
     return ui.label(" Instead, {win_wording(catalog, move, count)}.", style: good_news)
   }
 
@@ -97,14 +97,14 @@ pub fn review_keys(edit game: Game) {
 
   if is_pressed_toward(:up) { game.browse_review(-1) }
   if is_pressed_toward(:down) { game.browse_review(1) }
-  if is_pressed_toward(:left) { game.turn_alternative(-1) }
-  if is_pressed_toward(:right) { game.turn_alternative(1) }
+  if is_pressed_toward(:left) { game.cycle_alternative(-1) }
+  if is_pressed_toward(:right) { game.cycle_alternative(1) }
   if ui.is_pressed(:char('b')) { game.go_to_losing_turn() }
 
   review = game.review else return
   var labels: List<KeyLabel> = [("↑↓", "browse")]
   if review.lost_at is not none { labels.push(("b", "losing move")) }
-  if not review.notes[review.turn].alternatives.is_empty() { labels.push(("←→", "wins")) }
+  if not review.notes[review.browsed_at].alternatives.is_empty() { labels.push(("←→", "wins")) }
   labels.push(("p", "practice"))
   if game.duel.champion() is none { labels.push(("n", "next round")) }
   key_line_with_exits(labels)

@@ -3,7 +3,7 @@ import ./app { opponents }
 import ./catalog { Move, after_move, legal_moves }
 import ./goods { Tag }
 import ./keyboard { down, escape, left, right, up }
-import ./review { losing_turn }
+import ./review { find_losing_turn }
 import ./round { Round }
 import ./samples { hide, only }
 import ./screens {
@@ -18,7 +18,7 @@ test "after a round, b goes back to the move that lost it, and shows what would 
   var seat = Seat.against(:computer(:hard))
   ending = seat.finish_round()
   round = seat.round()
-  at = losing_turn(round) else panic("the opener always has a win")
+  at = find_losing_turn(round) else panic("the opener always has a win")
   expect ending.contains("Head Buyer won the round! Move {at + 1} lost it")
   expect ending.contains("keeps 1, removes")
 

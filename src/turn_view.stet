@@ -53,8 +53,8 @@ fn pressed_steering() -> Steering? {
   }
 
   if ui.is_pressed(:char(' ')) { return :switch_mode }
-  if ui.is_pressed(:tab) { return :turn_department(1) }
-  if ui.is_pressed(:tab, mods: :shift) { return :turn_department(-1) }
+  if ui.is_pressed(:tab) { return :cycle_department(1) }
+  if ui.is_pressed(:tab, mods: :shift) { return :cycle_department(-1) }
   none
 }
 
