@@ -37,9 +37,10 @@ pub fn App.new(seed: u64) -> App {
 }
 
 pub fn App.has_unfinished_match(self) -> Bool {
-  claim result == (@game is some(game) and game.duel.score(:one) < 3 and game.duel.score(:two) < 3)
+  claim result
+    == (@game is some(game) and game.series.score(:one) < 3 and game.series.score(:two) < 3)
 
-  @game is some(game) and game.duel.champion() is none
+  @game is some(game) and game.series.champion() is none
 }
 
 pub spec fn App.is_paused(self) -> Bool { @is_in_menu or @question is not none }
@@ -89,19 +90,19 @@ pub fn App.start_practice(edit self) {
   claim if @game is some(game) and game.review is some(review) {
     @practice is some(practice)
       and practice.opponent == game.opponent
-      and practice.starts_before(review.previewed_turn(game.duel.round))
+      and practice.starts_before(review.previewed_turn(game.series.round))
   }
 
   // The move to answer is the one that was really played before it.
   claim if @game is some(game) and game.review is some(review) and review.browsed_at > 0 {
     @practice is some(practice)
-      and practice.lead_in == game.duel.round.turns[review.browsed_at - 1].move
+      and practice.lead_in == game.series.round.turns[review.browsed_at - 1].move
   }
 
   game = @game else return
   review = game.review else return
-  turn = review.previewed_turn(game.duel.round)
-  lead_in = game.duel.round.turns.get(review.browsed_at - 1)?.move
+  turn = review.previewed_turn(game.series.round)
+  lead_in = game.series.round.turns.get(review.browsed_at - 1)?.move
   @practice = Practice.new(game.opponent, lead_in, turn, @practice_rng.next())
 }
 

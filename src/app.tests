@@ -9,7 +9,7 @@ const quit_question = "Abandon the match and quit? y/n"
 
 fn after_last_round() -> Seat {
   var seat = Seat.after_first_round()
-  while seat.game().duel.champion() is none {
+  while seat.game().series.champion() is none {
     _ = seat.press("n")
     _ = seat.finish_round()
   }
@@ -231,7 +231,7 @@ test "in an unfinished match, even a finished practice asks first" {
 test "a finished match can be practiced, and nothing asks" {
   var seat = after_last_round()
   screen = seat.press("p")
-  expect screen.contains("Practice · Round {seat.game().duel.round_number()}")
+  expect screen.contains("Practice · Round {seat.game().series.round_number()}")
 
   var quitting = copy seat
   _ = quitting.press("q")

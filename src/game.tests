@@ -5,7 +5,7 @@ import ./solver { Solver }
 // Opens with a move that gives the win away, and leaves more than 10 goods.
 fn after_a_slip(level: Level, seed: u64, edit solver: Solver) -> Game {
   var game = Game.new(:computer(level), seed)
-  start = game.duel.round.catalog
+  start = game.series.round.catalog
   game.cursor = legal_moves(start).first_where(move => {
     next = after_move(start, move)
     next[0].size > 10 and solver.is_won(next)
@@ -21,7 +21,7 @@ test "each opponent plays at its own level" {
     for seed in 0..10 {
       var game = after_a_slip(level, u64(seed), edit solver)
       game.play_cursor()
-      next = game.duel.round.catalog
+      next = game.series.round.catalog
       if solver.is_won(next) { can_slip.add(level) }
       if legal_moves(next).any(move => after_move(next, move)[0].size == 1) {
         can_lose_at_once.add(level)

@@ -11,7 +11,7 @@ import ./turn_view { turn_input, turn_key_labels, turn_line }
 pub fn match_screen(game: Game) {
   // During a round, what's previewed is the move that Enter would play.
   claim before preview_panel(catalog, move) {
-    game.review is not none or (catalog == game.duel.round.catalog and move == game.cursor)
+    game.review is not none or (catalog == game.series.round.catalog and move == game.cursor)
   }
 
   claim preview_panel called
@@ -19,17 +19,17 @@ pub fn match_screen(game: Game) {
   score_line(game)
   if game.review is not none { return review_screen(game) }
 
-  turn_board(game.duel.round.catalog, game.cursor)
-  turn_line(game.opponent, game.duel.round, game.cursor)
+  turn_board(game.series.round.catalog, game.cursor)
+  turn_line(game.opponent, game.series.round, game.cursor)
 }
 
 fn score_line(game: Game) {
   ui.row(padding: (1, 0), () => {
     ui.label(shop_name, style: strong)
-    ui.label(" · Round {game.duel.round_number()}")
+    ui.label(" · Round {game.series.round_number()}")
     ui.spacer()
     ui.label(game.name_of(:one), style: player_style(:one))
-    ui.label(" {game.duel.score(:one)} : {game.duel.score(:two)} ", style: strong)
+    ui.label(" {game.series.score(:one)} : {game.series.score(:two)} ", style: strong)
     ui.label(game.name_of(:two), style: player_style(:two))
   })
 }
@@ -39,11 +39,11 @@ pub fn match_keys(edit game: Game) {
 
   if game.review is not none { return review_keys(edit game) }
 
-  match turn_input(game.opponent, game.duel.round) {
+  match turn_input(game.opponent, game.series.round) {
     some(:steer(steering)) => game.steer(steering)
     some(:play) => game.play_cursor()
     none => {}
   }
 
-  key_line_with_exits(turn_key_labels(game.opponent, game.duel.round, :full))
+  key_line_with_exits(turn_key_labels(game.opponent, game.series.round, :full))
 }

@@ -21,8 +21,8 @@ table description(opponent: Opponent) -> Str {
 }
 
 fn standing(game: Game) -> Text {
-  score = "{game.duel.score(:one)} : {game.duel.score(:two)}"
-  "Round {game.duel.round_number()} · {game.name_of(:one)} {score} {game.name_of(:two)}"
+  score = "{game.series.score(:one)} : {game.series.score(:two)}"
+  "Round {game.series.round_number()} · {game.name_of(:one)} {score} {game.name_of(:two)}"
 }
 
 pub fn menu_screen(app: App) {

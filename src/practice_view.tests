@@ -290,7 +290,7 @@ fn expect_hints_to_win(edit seat: Seat) {
 test "in every round, following the hints wins, and the screen has room for it all" {
   opponent = each(opponents)
   var seat = Seat.against(opponent)
-  while seat.game().duel.champion() is none {
+  while seat.game().series.champion() is none {
     _ = seat.press("n")
 
     // Between friends each opener wins, which takes the match to its fifth round.

@@ -25,7 +25,7 @@ table remark(verdict: Verdict) -> (Str, Style) {
 // would have won.
 pub spec fn is_reviewing(game: Game, catalog: Catalog, move: Move) -> Bool {
   review = game.review else return false
-  turn = game.duel.round.turns.get(review.browsed_at) else return false
+  turn = game.series.round.turns.get(review.browsed_at) else return false
   catalog == turn.before
     and if review.alternative is none {
       move == turn.move
@@ -39,7 +39,7 @@ pub fn review_screen(game: Game) {
   claim if game.review is not none { preview_panel called }
 
   review = game.review else return
-  turn = review.previewed_turn(game.duel.round)
+  turn = review.previewed_turn(game.series.round)
   department_tabs(turn.before, turn.move.department)
   turn_list(game, review)
   preview_panel(turn.before, turn.move)
@@ -56,7 +56,7 @@ fn turn_list(game: Game, review: Review) {
 }
 
 fn turn_row(game: Game, review: Review, at: Size) {
-  turn = game.duel.round.turns[at]
+  turn = game.series.round.turns[at]
   is_current = at == review.browsed_at
   (text, style) = remark(review.notes[at].verdict)
   ui.row(gap: 1, () => {
@@ -70,16 +70,16 @@ fn turn_row(game: Game, review: Review, at: Size) {
 
 // Says who won and why, or else which alternative is being previewed.
 fn result_line(game: Game, review: Review) {
-  proved require review.describes(game.duel.round)
+  proved require review.describes(game.series.round)
 
   if review.alternative_move() is some(move) {
-    catalog = game.duel.round.turns[review.browsed_at].before
+    catalog = game.series.round.turns[review.browsed_at].before
     count = review.notes[review.browsed_at].win_count
     return ui.label(" Instead, {win_wording(catalog, move, count)}.", style: good_news)
   }
 
-  winner = game.duel.round.winner() else panic("only a finished round is reviewed")
-  prize = if game.duel.champion() is none { "round" } else { "match" }
+  winner = game.series.round.winner() else panic("only a finished round is reviewed")
+  prize = if game.series.champion() is none { "round" } else { "match" }
   cause = match review.lost_at {
     some(at) => "Move {at + 1} lost it."
     none => "Not one slip, from start to finish."
@@ -106,7 +106,7 @@ pub fn review_keys(edit game: Game) {
   if review.lost_at is not none { labels.push(("b", "losing move")) }
   if not review.notes[review.browsed_at].alternatives.is_empty() { labels.push(("←→", "wins")) }
   labels.push(("p", "practice"))
-  if game.duel.champion() is none { labels.push(("n", "next round")) }
+  if game.series.champion() is none { labels.push(("n", "next round")) }
   key_line_with_exits(labels)
 
   if ui.is_pressed(:char('n')) { game.start_next_round() }

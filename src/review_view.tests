@@ -82,7 +82,7 @@ fn look_of(remark: Str) -> (tui.Color, Bool) {
 // theirs.
 fn expect_colors(edit seat: Seat, remarks: [Text]) {
   (game, lines) = (seat.game(), seat.press("").lines().map(line => Text(line)))
-  turns = game.duel.round.turns
+  turns = game.series.round.turns
   for at, turn in turns {
     row = lines.find_where(line => line.contains(" {at + 1}. ")) else continue
     expect seat.style_of(row, game.name_of(turn.player)).color == color_of(turn.player)
@@ -169,7 +169,7 @@ fn expect_review(edit seat: Seat) {
 test "each round's review shows its own moves, in their departments, and judges them rightly" {
   seed = each(1, 2)
   var seat = Seat.against(each(opponents), u64(seed)), rng = random.new(seed)
-  while seat.game().duel.champion() is none {
+  while seat.game().series.champion() is none {
     _ = seat.finish_round_by(catalog => rng.choice(legal_moves(catalog)))
     expect_review(edit seat)
     _ = seat.press("n")

@@ -64,7 +64,7 @@ pub fn Seat.after_losing_second_round() -> Seat {
 pub fn Seat.game(self) -> Game { @app.game else panic("no match has started") }
 
 // This is the match's round, even during a practice.
-pub fn Seat.round(self) -> Round { @game().duel.round }
+pub fn Seat.round(self) -> Round { @game().series.round }
 
 // This is the practice's cursor if there is one, and otherwise the match's.
 pub fn Seat.cursor(self) -> Move { @app.practice?.cursor else @game().cursor }

@@ -11,7 +11,7 @@ import ./question_view { question_keys }
 // `if ui.is_pressed(…)`.
 pub fn show(edit app: App) {
   // No key loses an unfinished match, or any part of it, except y in answer to the question.
-  claim if (old app).game is some(earlier) and earlier.duel.champion() is none {
+  claim if (old app).game is some(earlier) and earlier.series.champion() is none {
     (app.game is some(game) and game.carries_on_from(earlier)) or agreed_to_start(old app)
   }
 
@@ -78,7 +78,7 @@ fn current_screen(app: App) {
 
   game = app.game else panic("the menu stays until a match starts")
   match app.practice {
-    some(practice) => practice_screen(practice, game.duel.round_number())
+    some(practice) => practice_screen(practice, game.series.round_number())
     none => match_screen(game)
   }
 }

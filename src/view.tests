@@ -71,7 +71,7 @@ fn expect_preview_to_be_played(edit seat: Seat) {
 
 test "on every turn of a match, the screen previews the move that Enter then plays" {
   var seat = Seat.against(each(opponents))
-  while seat.game().duel.champion() is none {
+  while seat.game().series.champion() is none {
     seat.play_each_turn(last_legal_move, expect_preview_to_be_played)
     _ = seat.press("n")
   }
@@ -281,7 +281,7 @@ test "the score and each turn's prompt are in their players' colors" {
     expect seat.style_of(top_row, game.name_of(:one)).color == :cyan
     expect seat.style_of(top_row, game.name_of(:two)).color == :magenta
 
-    mover = game.duel.round.to_move
+    mover = game.series.round.to_move
     expect seat.style_of(message_row, game.name_of(mover)).color == color_of(mover)
     _ = seat.press(enter)
   }

@@ -1,4 +1,4 @@
-// A match of up to five rounds, each with a new catalog.
+// The rounds of a match, and their score. There are up to five, each with a new catalog.
 import random { Rng }
 import ./catalog { Move, allows }
 import ./deal { Stage, deal }
@@ -7,7 +7,7 @@ import ./solver { can_force_win }
 
 pub const rounds_to_win = 3
 
-pub type Duel { pub readonly round: Round, earlier_winners: List<Player> = [], dealer: Rng }
+pub type Series { pub readonly round: Round, earlier_winners: List<Player> = [], dealer: Rng }
   // Whoever opened the round could force a win.
   claim can_force_win(@round.opening())
 
@@ -15,15 +15,15 @@ pub type Duel { pub readonly round: Round, earlier_winners: List<Player> = [], d
   claim every player: Player { @earlier_winners.count(winner => winner == player) < 3 }
 
 // The seed decides every round's catalog, whatever moves are played.
-pub fn Duel.new(seed: u64) -> Duel {
+pub fn Series.new(seed: u64) -> Series {
   claim every player: Player { result.score(player) == 0 }
 
   var dealer = random.new(seed)
   round = Round.new(deal(:first, edit dealer), :one)
-  Duel { round, dealer }
+  Series { round, dealer }
 }
 
-pub fn Duel.round_number(self) -> Int {
+pub fn Series.round_number(self) -> Int {
   claim 1 <= result <= 5
   claim result == @score(:one) + @score(:two) + Int(@round.winner() is none)
 
@@ -31,19 +31,19 @@ pub fn Duel.round_number(self) -> Int {
 }
 
 // Counts the current round as soon as it's over.
-pub fn Duel.score(self, player: Player) -> Int {
+pub fn Series.score(self, player: Player) -> Int {
   @earlier_winners.count(winner => winner == player) + Int(@round.winner() == player)
 }
 
-pub fn Duel.champion(self) -> Player? {
+pub fn Series.champion(self) -> Player? {
   claim every player: Player { (result == player) == (@score(player) >= 3) }
 
   Player.all.first_where(player => @score(player) >= rounds_to_win)
 }
 
-// This is the earlier match with nothing lost. It's in the same round, with all of its moves and
+// This is the earlier series with nothing lost. It's in the same round, with all of its moves and
 // the same catalogs to come, or else that round was over and this is the next.
-pub spec fn Duel.carries_on_from(self, earlier: Duel) -> Bool {
+pub spec fn Series.carries_on_from(self, earlier: Series) -> Bool {
   if @earlier_winners == earlier.earlier_winners {
     @round.opening() == earlier.round.opening()
       and @round.turns.first_items(earlier.round.turns.size) == earlier.round.turns
@@ -54,7 +54,7 @@ pub spec fn Duel.carries_on_from(self, earlier: Duel) -> Bool {
   }
 }
 
-pub fn Duel.play(edit self, move: Move) -> Bool {
+pub fn Series.play(edit self, move: Move) -> Bool {
   // A move never costs a point, and earns its player one just when it ends the round.
   claim every player: Player {
     @score(player)
@@ -66,7 +66,7 @@ pub fn Duel.play(edit self, move: Move) -> Bool {
 }
 
 // Does nothing unless the round is over and the match isn't.
-pub fn Duel.start_next_round(edit self, opener: Player) {
+pub fn Series.start_next_round(edit self, opener: Player) {
   claim every player: Player { @score(player) == (old self).score(player) }
 
   winner = @round.winner() else return
