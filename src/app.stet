@@ -1,7 +1,7 @@
 // The whole program's state: the menu, the match that was started from it, any practice from that
 // match's review, and any question about abandoning the match.
 import random { Rng }
-import ./game { Game }
+import ./match_state { MatchState }
 import ./opponent { Opponent }
 import ./practice { Practice }
 
@@ -19,7 +19,7 @@ pub type Question = start_another(Opponent) | quit
 
 pub type App {
   // This is none until the first match starts.
-  pub game: Game? = none,
+  pub match_state: MatchState? = none,
   // While there is one, it has the screen and the keys in place of the review.
   pub practice: Practice? = none,
   pub readonly is_in_menu: Bool = true,
@@ -38,25 +38,27 @@ pub fn App.new(seed: u64) -> App {
 
 pub fn App.has_unfinished_match(self) -> Bool {
   claim result
-    == (@game is some(game) and game.series.score(:one) < 3 and game.series.score(:two) < 3)
+    == (@match_state is some(state)
+      and state.series.score(:one) < 3
+      and state.series.score(:two) < 3)
 
-  @game is some(game) and game.series.champion() is none
+  @match_state is some(state) and state.series.champion() is none
 }
 
 pub spec fn App.is_paused(self) -> Bool { @is_in_menu or @question is not none }
 
 // The match is the same in every way, and so are those that would be dealt after it.
 pub spec fn App.has_same_matches_as(self, other: App) -> Bool {
-  identical(@game, other.game) and identical(@rng, other.rng)
+  identical(@match_state, other.match_state) and identical(@rng, other.rng)
 }
 
 pub spec fn App.practices_only_in_review(self) -> Bool {
-  @practice is none or (@game is some(game) and game.review is not none)
+  @practice is none or (@match_state is some(state) and state.review is not none)
 }
 
 pub fn App.menu(self) -> List<MenuItem> {
   var items = opponents.map(opponent => MenuItem.start(opponent))
-  if @game is not none { items.insert(0, :resume) }
+  if @match_state is not none { items.insert(0, :resume) }
   items
 }
 
@@ -74,12 +76,12 @@ pub fn App.choose_in_menu(edit self) {
   match @menu()[@menu_row] {
     :resume => @is_in_menu = false
     :start(opponent) if @has_unfinished_match() => @question = :start_another(opponent)
-    :start(opponent) => @start_game(opponent)
+    :start(opponent) => @start_match(opponent)
   }
 }
 
-pub fn App.start_game(edit self, opponent: Opponent) {
-  @game = Game.new(opponent, @rng.next())
+pub fn App.start_match(edit self, opponent: Opponent) {
+  @match_state = MatchState.new(opponent, @rng.next())
   @practice = none
   @is_in_menu = false
   @question = none
@@ -87,23 +89,23 @@ pub fn App.start_game(edit self, opponent: Opponent) {
 
 // Does nothing unless the round is over.
 pub fn App.start_practice(edit self) {
-  claim if @game is some(game) and game.review is some(review) {
+  claim if @match_state is some(state) and state.review is some(review) {
     @practice is some(practice)
-      and practice.opponent == game.opponent
-      and practice.starts_before(review.previewed_turn(game.series.round))
+      and practice.opponent == state.opponent
+      and practice.starts_before(review.previewed_turn(state.series.round))
   }
 
   // The move to answer is the one that was really played before it.
-  claim if @game is some(game) and game.review is some(review) and review.browsed_at > 0 {
+  claim if @match_state is some(state) and state.review is some(review) and review.browsed_at > 0 {
     @practice is some(practice)
-      and practice.lead_in == game.series.round.turns[review.browsed_at - 1].move
+      and practice.lead_in == state.series.round.turns[review.browsed_at - 1].move
   }
 
-  game = @game else return
-  review = game.review else return
-  turn = review.previewed_turn(game.series.round)
-  lead_in = game.series.round.turns.get(review.browsed_at - 1)?.move
-  @practice = Practice.new(game.opponent, lead_in, turn, @practice_rng.next())
+  state = @match_state else return
+  review = state.review else return
+  turn = review.previewed_turn(state.series.round)
+  lead_in = state.series.round.turns.get(review.browsed_at - 1)?.move
+  @practice = Practice.new(state.opponent, lead_in, turn, @practice_rng.next())
 }
 
 pub fn App.leave_practice(edit self) { @practice = none }

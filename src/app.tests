@@ -9,7 +9,7 @@ const quit_question = "Abandon the match and quit? y/n"
 
 fn after_last_round() -> Seat {
   var seat = Seat.after_first_round()
-  while seat.game().series.champion() is none {
+  while seat.match_state().series.champion() is none {
     _ = seat.press("n")
     _ = seat.finish_round()
   }
@@ -84,7 +84,7 @@ test "starting another match asks first, and goes ahead only at y" {
   round = seat.round()
   expect screen.contains("Round 1") and screen.contains("You 0 : 0 Head Buyer")
   expect round.catalog[0].size == 24 and round.turns.is_empty() and not screen.contains("Abandon")
-  expect_preview(screen, round.catalog, seat.game().cursor)
+  expect_preview(screen, round.catalog, seat.match_state().cursor)
 }
 
 test "q asks first, and quits only at y" {
@@ -135,7 +135,7 @@ test "a question hides nothing but the row of keys" {
   asked = seat.press("q")
   expect asked.lines()[..keys_row] == screen.lines()[..keys_row]
     and asked.lines()[keys_row].trim() == quit_question
-  expect_preview(asked, seat.round().catalog, seat.game().cursor)
+  expect_preview(asked, seat.round().catalog, seat.match_state().cursor)
 }
 
 test "a question shows in a window that's too small, and can be answered there" {
@@ -152,7 +152,7 @@ test "a question shows in a window that's too small, and can be answered there" 
   seat.session.resize((60, 20))
   expect seat.press("").contains(start_question)
   _ = seat.press("y")
-  expect seat.game().opponent == :computer(:easy) and not seat.session.has_quit()
+  expect seat.match_state().opponent == :computer(:easy) and not seat.session.has_quit()
 
   seat.session.resize((0, 0))
   _ = seat.press("qy")
@@ -231,7 +231,7 @@ test "in an unfinished match, even a finished practice asks first" {
 test "a finished match can be practiced, and nothing asks" {
   var seat = after_last_round()
   screen = seat.press("p")
-  expect screen.contains("Practice · Round {seat.game().series.round_number()}")
+  expect screen.contains("Practice · Round {seat.match_state().series.round_number()}")
 
   var quitting = copy seat
   _ = quitting.press("q")

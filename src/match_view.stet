@@ -2,48 +2,48 @@
 import extra/term_ui as ui
 import ./board { preview_panel, turn_board }
 import ./controls { key_line_with_exits }
-import ./game { Game }
+import ./match_state { MatchState }
 import ./review_view { review_keys, review_screen }
 import ./shop { shop_name }
 import ./styles { player_style, strong }
 import ./turn_view { turn_input, turn_key_labels, turn_line }
 
-pub fn match_screen(game: Game) {
+pub fn match_screen(state: MatchState) {
   // During a round, what's previewed is the move that Enter would play.
   claim before preview_panel(catalog, move) {
-    game.review is not none or (catalog == game.series.round.catalog and move == game.cursor)
+    state.review is not none or (catalog == state.series.round.catalog and move == state.cursor)
   }
 
   claim preview_panel called
 
-  score_line(game)
-  if game.review is not none { return review_screen(game) }
+  score_line(state)
+  if state.review is not none { return review_screen(state) }
 
-  turn_board(game.series.round.catalog, game.cursor)
-  turn_line(game.opponent, game.series.round, game.cursor)
+  turn_board(state.series.round.catalog, state.cursor)
+  turn_line(state.opponent, state.series.round, state.cursor)
 }
 
-fn score_line(game: Game) {
+fn score_line(state: MatchState) {
   ui.row(padding: (1, 0), () => {
     ui.label(shop_name, style: strong)
-    ui.label(" · Round {game.series.round_number()}")
+    ui.label(" · Round {state.series.round_number()}")
     ui.spacer()
-    ui.label(game.name_of(:one), style: player_style(:one))
-    ui.label(" {game.series.score(:one)} : {game.series.score(:two)} ", style: strong)
-    ui.label(game.name_of(:two), style: player_style(:two))
+    ui.label(state.name_of(:one), style: player_style(:one))
+    ui.label(" {state.series.score(:one)} : {state.series.score(:two)} ", style: strong)
+    ui.label(state.name_of(:two), style: player_style(:two))
   })
 }
 
-pub fn match_keys(edit game: Game) {
-  claim game.carries_on_from(old game)
+pub fn match_keys(edit state: MatchState) {
+  claim state.carries_on_from(old state)
 
-  if game.review is not none { return review_keys(edit game) }
+  if state.review is not none { return review_keys(edit state) }
 
-  match turn_input(game.opponent, game.series.round) {
-    some(:steer(steering)) => game.steer(steering)
-    some(:play) => game.play_cursor()
+  match turn_input(state.opponent, state.series.round) {
+    some(:steer(steering)) => state.steer(steering)
+    some(:play) => state.play_cursor()
     none => {}
   }
 
-  key_line_with_exits(turn_key_labels(game.opponent, game.series.round, :full))
+  key_line_with_exits(turn_key_labels(state.opponent, state.series.round, :full))
 }

@@ -2,7 +2,7 @@
 import extra/term_ui as ui
 import ./app { App }
 import ./controls { is_pressed_toward, key_line }
-import ./game { Game }
+import ./match_state { MatchState }
 import ./opponent { Opponent }
 import ./shop { shop_name }
 import ./styles { muted, player_style, selected, strong }
@@ -20,9 +20,9 @@ table description(opponent: Opponent) -> Str {
   :friend            => "two players at one keyboard"
 }
 
-fn standing(game: Game) -> Text {
-  score = "{game.series.score(:one)} : {game.series.score(:two)}"
-  "Round {game.series.round_number()} · {game.name_of(:one)} {score} {game.name_of(:two)}"
+fn standing(state: MatchState) -> Text {
+  score = "{state.series.score(:one)} : {state.series.score(:two)}"
+  "Round {state.series.round_number()} · {state.name_of(:one)} {score} {state.name_of(:two)}"
 }
 
 pub fn menu_screen(app: App) {
@@ -32,7 +32,7 @@ pub fn menu_screen(app: App) {
     ui.column(
       () => for row, item in app.menu() {
         (title, detail): (Str, Text) = match item {
-          :resume => ("Resume", standing(app.game else panic("only a match can be resumed")))
+          :resume => ("Resume", standing(app.match_state else panic("only a match can be resumed")))
           :start(opponent) => (opponent.title(), description(opponent))
         }
 

@@ -262,7 +262,7 @@ test "hints cover every department, and after u the computer answers the move th
 // Practices the round from its first move, and plays each hint that's given. The opener can always
 // force a win, so that has to win, whatever the other player does.
 fn expect_hints_to_win(edit seat: Seat) {
-  opener = seat.game().name_of(seat.round().turns[0].player)
+  opener = seat.match_state().name_of(seat.round().turns[0].player)
   var screen = seat.press("{up.repeat(30)}p")
   while not screen.contains("won the practice!") {
     round = seat.app.practice?.round else panic("the practice was dropped")
@@ -290,7 +290,7 @@ fn expect_hints_to_win(edit seat: Seat) {
 test "in every round, following the hints wins, and the screen has room for it all" {
   opponent = each(opponents)
   var seat = Seat.against(opponent)
-  while seat.game().series.champion() is none {
+  while seat.match_state().series.champion() is none {
     _ = seat.press("n")
 
     // Between friends each opener wins, which takes the match to its fifth round.

@@ -12,7 +12,7 @@ pub fn question_keys(edit app: App, question: Question) {
   ui.text(" {wording(question)} ", style: selected)
   if ui.is_pressed(:char('y')) {
     match question {
-      :start_another(opponent) => app.start_game(opponent)
+      :start_another(opponent) => app.start_match(opponent)
       :quit => ui.quit()
     }
   } else if ui.is_pressed(:char('n')) or ui.is_pressed(:escape) {

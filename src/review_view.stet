@@ -5,7 +5,7 @@ import ./advice { win_wording }
 import ./board { department_tabs, preview_panel }
 import ./catalog { Catalog, Move }
 import ./controls { KeyLabel, is_pressed_toward, key_line_with_exits }
-import ./game { Game }
+import ./match_state { MatchState }
 import ./review { Review, Verdict }
 import ./shop { move_name }
 import ./solver { is_winning }
@@ -23,9 +23,9 @@ table remark(verdict: Verdict) -> (Str, Style) {
 
 // The board is that of the turn being browsed, with the move that was played or another one that
 // would have won.
-pub spec fn is_reviewing(game: Game, catalog: Catalog, move: Move) -> Bool {
-  review = game.review else return false
-  turn = game.series.round.turns.get(review.browsed_at) else return false
+pub spec fn is_reviewing(state: MatchState, catalog: Catalog, move: Move) -> Bool {
+  review = state.review else return false
+  turn = state.series.round.turns.get(review.browsed_at) else return false
   catalog == turn.before
     and if review.alternative is none {
       move == turn.move
@@ -34,34 +34,34 @@ pub spec fn is_reviewing(game: Game, catalog: Catalog, move: Move) -> Bool {
     }
 }
 
-pub fn review_screen(game: Game) {
-  claim before preview_panel(catalog, move) { is_reviewing(game, catalog, move) }
-  claim if game.review is not none { preview_panel called }
+pub fn review_screen(state: MatchState) {
+  claim before preview_panel(catalog, move) { is_reviewing(state, catalog, move) }
+  claim if state.review is not none { preview_panel called }
 
-  review = game.review else return
-  turn = review.previewed_turn(game.series.round)
+  review = state.review else return
+  turn = review.previewed_turn(state.series.round)
   department_tabs(turn.before, turn.move.department)
-  turn_list(game, review)
+  turn_list(state, review)
   preview_panel(turn.before, turn.move)
-  result_line(game, review)
+  result_line(state, review)
 }
 
-fn turn_list(game: Game, review: Review) {
+fn turn_list(state: MatchState, review: Review) {
   count = review.notes.size
   first = max(min(review.browsed_at - 1, count - listed_turns), 0)
   title = "Move {review.browsed_at + 1} of {count}"
   ui.panel(title, height: :fixed(listed_turns + 2), padding: (1, 0), () => {
-    for at in first..min(first + listed_turns, count) { turn_row(game, review, at) }
+    for at in first..min(first + listed_turns, count) { turn_row(state, review, at) }
   })
 }
 
-fn turn_row(game: Game, review: Review, at: Size) {
-  turn = game.series.round.turns[at]
+fn turn_row(state: MatchState, review: Review, at: Size) {
+  turn = state.series.round.turns[at]
   is_current = at == review.browsed_at
   (text, style) = remark(review.notes[at].verdict)
   ui.row(gap: 1, () => {
     ui.label("{if is_current { "▸" } else { " " }} {at + 1}.", width: :fixed(5))
-    ui.label(game.name_of(turn.player), style: player_style(turn.player), width: :fixed(15))
+    ui.label(state.name_of(turn.player), style: player_style(turn.player), width: :fixed(15))
     move_style = if is_current and review.alternative is none { selected } else { Style {} }
     ui.label(move_name(turn.move), style: move_style, width: :fixed(25))
     ui.label(text, style: style)
@@ -69,45 +69,45 @@ fn turn_row(game: Game, review: Review, at: Size) {
 }
 
 // Says who won and why, or else which alternative is being previewed.
-fn result_line(game: Game, review: Review) {
-  proved require review.describes(game.series.round)
+fn result_line(state: MatchState, review: Review) {
+  proved require review.describes(state.series.round)
 
   if review.alternative_move() is some(move) {
-    catalog = game.series.round.turns[review.browsed_at].before
+    catalog = state.series.round.turns[review.browsed_at].before
     count = review.notes[review.browsed_at].win_count
     return ui.label(" Instead, {win_wording(catalog, move, count)}.", style: good_news)
   }
 
-  winner = game.series.round.winner() else panic("only a finished round is reviewed")
-  prize = if game.series.champion() is none { "round" } else { "match" }
+  winner = state.series.round.winner() else panic("only a finished round is reviewed")
+  prize = if state.series.champion() is none { "round" } else { "match" }
   cause = match review.lost_at {
     some(at) => "Move {at + 1} lost it."
     none => "Not one slip, from start to finish."
   }
 
   ui.row(gap: 1, padding: (1, 0), () => {
-    ui.label("{game.name_of(winner)} won the {prize}!", style: player_style(winner))
+    ui.label("{state.name_of(winner)} won the {prize}!", style: player_style(winner))
     ui.label(cause)
   })
 }
 
 // The caller handles p, which starts a practice.
-pub fn review_keys(edit game: Game) {
-  claim game.carries_on_from(old game)
+pub fn review_keys(edit state: MatchState) {
+  claim state.carries_on_from(old state)
 
-  if is_pressed_toward(:up) { game.browse_review(-1) }
-  if is_pressed_toward(:down) { game.browse_review(1) }
-  if is_pressed_toward(:left) { game.cycle_alternative(-1) }
-  if is_pressed_toward(:right) { game.cycle_alternative(1) }
-  if ui.is_pressed(:char('b')) { game.go_to_losing_turn() }
+  if is_pressed_toward(:up) { state.browse_review(-1) }
+  if is_pressed_toward(:down) { state.browse_review(1) }
+  if is_pressed_toward(:left) { state.cycle_alternative(-1) }
+  if is_pressed_toward(:right) { state.cycle_alternative(1) }
+  if ui.is_pressed(:char('b')) { state.go_to_losing_turn() }
 
-  review = game.review else return
+  review = state.review else return
   var labels: List<KeyLabel> = [("↑↓", "browse")]
   if review.lost_at is not none { labels.push(("b", "losing move")) }
   if not review.notes[review.browsed_at].alternatives.is_empty() { labels.push(("←→", "wins")) }
   labels.push(("p", "practice"))
-  if game.series.champion() is none { labels.push(("n", "next round")) }
+  if state.series.champion() is none { labels.push(("n", "next round")) }
   key_line_with_exits(labels)
 
-  if ui.is_pressed(:char('n')) { game.start_next_round() }
+  if ui.is_pressed(:char('n')) { state.start_next_round() }
 }

@@ -81,17 +81,17 @@ fn look_of(remark: Str) -> (tui.Color, Bool) {
 // Expects each move that's listed to have its player's color and its remark's, and the winner
 // theirs.
 fn expect_colors(edit seat: Seat, remarks: [Text]) {
-  (game, lines) = (seat.game(), seat.press("").lines().map(line => Text(line)))
-  turns = game.series.round.turns
+  (state, lines) = (seat.match_state(), seat.press("").lines().map(line => Text(line)))
+  turns = state.series.round.turns
   for at, turn in turns {
     row = lines.find_where(line => line.contains(" {at + 1}. ")) else continue
-    expect seat.style_of(row, game.name_of(turn.player)).color == color_of(turn.player)
+    expect seat.style_of(row, state.name_of(turn.player)).color == color_of(turn.player)
     style = seat.style_of(row, remarks[at])
     expect (style.color, style.dim) == look_of(remarks[at])
   }
 
   winner = turns[turns.size - 1].player
-  expect seat.style_of(message_row, "{game.name_of(winner)} won").color == color_of(winner)
+  expect seat.style_of(message_row, "{state.name_of(winner)} won").color == color_of(winner)
 }
 
 // Goes once around the other moves that would have won on the turn that's showing. Each comes with
@@ -130,15 +130,15 @@ fn count_shown(screen: Str) -> Int {
 
 // Browses a finished round from its last move to its first, and then to the one that lost it.
 fn expect_review(edit seat: Seat) {
-  (game, round) = (seat.game(), seat.round())
+  (state, round) = (seat.match_state(), seat.round())
   var solver = Solver.new()
   remarks = fair_remarks(round, edit solver)
   blamed = remarks.find("lost the round")
   cause = if blamed is some(at) { "Move {at + 1} lost it." } else { "Not one slip" }
-  winner = game.name_of(round.turns[round.turns.size - 1].player)
+  winner = state.name_of(round.turns[round.turns.size - 1].player)
   rows = List.filled_by(round.turns.size, at => {
     turn = round.turns[at]
-    "{at + 1}. {game.name_of(turn.player)} {move_name(turn.move)} {remarks[at]}"
+    "{at + 1}. {state.name_of(turn.player)} {move_name(turn.move)} {remarks[at]}"
   })
 
   for at, turn in reverse round.turns {
@@ -169,7 +169,7 @@ fn expect_review(edit seat: Seat) {
 test "each round's review shows its own moves, in their departments, and judges them rightly" {
   seed = each(1, 2)
   var seat = Seat.against(each(opponents), u64(seed)), rng = random.new(seed)
-  while seat.game().series.champion() is none {
+  while seat.match_state().series.champion() is none {
     _ = seat.finish_round_by(catalog => rng.choice(legal_moves(catalog)))
     expect_review(edit seat)
     _ = seat.press("n")

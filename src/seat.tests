@@ -4,8 +4,8 @@ import extra/tui { Frame, Style }
 import ./app { App, opponents }
 import ./catalog { Catalog, Move, legal_moves }
 import ./computer { Level }
-import ./game { Game }
 import ./keyboard { down, enter, right, tab }
+import ./match_state { MatchState }
 import ./opponent { Opponent }
 import ./round { Round }
 import ./samples { hide, only }
@@ -61,13 +61,13 @@ pub fn Seat.after_losing_second_round() -> Seat {
   seat
 }
 
-pub fn Seat.game(self) -> Game { @app.game else panic("no match has started") }
+pub fn Seat.match_state(self) -> MatchState { @app.match_state else panic("no match has started") }
 
 // This is the match's round, even during a practice.
-pub fn Seat.round(self) -> Round { @game().series.round }
+pub fn Seat.round(self) -> Round { @match_state().series.round }
 
 // This is the practice's cursor if there is one, and otherwise the match's.
-pub fn Seat.cursor(self) -> Move { @app.practice?.cursor else @game().cursor }
+pub fn Seat.cursor(self) -> Move { @app.practice?.cursor else @match_state().cursor }
 
 // Returns the text on the screen after these keys are typed.
 pub fn Seat.press(edit self, keys: Str) -> Text {
@@ -117,7 +117,7 @@ pub fn Seat.play(edit self, move: Move) -> Text {
 pub fn Seat.play_each_turn(edit self, choose: fn(Catalog) -> Move?, take_turn: fn(edit Seat)) {
   while not legal_moves(@round().catalog).is_empty() {
     move = choose(@round().catalog) else panic("no move was chosen")
-    if not @game().is_computers_turn() { _ = @aim_at(move) }
+    if not @match_state().is_computers_turn() { _ = @aim_at(move) }
     take_turn(edit self)
   }
 }

@@ -11,8 +11,8 @@ import ./question_view { question_keys }
 // `if ui.is_pressed(…)`.
 pub fn show(edit app: App) {
   // No key loses an unfinished match, or any part of it, except y in answer to the question.
-  claim if (old app).game is some(earlier) and earlier.series.champion() is none {
-    (app.game is some(game) and game.carries_on_from(earlier)) or agreed_to_start(old app)
+  claim if (old app).match_state is some(earlier) and earlier.series.champion() is none {
+    (app.match_state is some(state) and state.carries_on_from(earlier)) or agreed_to_start(old app)
   }
 
   // Nor does any end the program while there is one.
@@ -20,7 +20,7 @@ pub fn show(edit app: App) {
 
   // Nothing in it changes as the menu or a question comes up, stays or goes.
   claim if (old app).has_unfinished_match() and ((old app).is_paused() or app.is_paused()) {
-    identical(app.game, (old app).game) or agreed_to_start(old app)
+    identical(app.match_state, (old app).match_state) or agreed_to_start(old app)
   }
 
   // The match, finished or not, stays as it was from the start of a practice until it's been left.
@@ -33,7 +33,7 @@ pub fn show(edit app: App) {
   claim if (old app).practices_only_in_review() { app.practices_only_in_review() }
 
   // The menu and the questions keep a practice as it is, and a new match drops it.
-  claim if App.start_game called {
+  claim if App.start_match called {
     app.practice is none
   } else if (old app).is_paused() or app.is_paused() {
     identical(app.practice, (old app).practice)
@@ -59,8 +59,8 @@ pub fn show(edit app: App) {
       if app.practice is none { app.start_practice() } else { app.leave_practice() }
     } else if edit app.practice is some(practice) {
       practice_keys(edit practice)
-    } else if edit app.game is some(game) {
-      match_keys(edit game)
+    } else if edit app.match_state is some(state) {
+      match_keys(edit state)
     }
   })
 }
@@ -76,9 +76,9 @@ spec fn agreed_to_quit(app: App) -> Bool {
 fn current_screen(app: App) {
   if app.is_in_menu { return menu_screen(app) }
 
-  game = app.game else panic("the menu stays until a match starts")
+  state = app.match_state else panic("the menu stays until a match starts")
   match app.practice {
-    some(practice) => practice_screen(practice, game.series.round_number())
-    none => match_screen(game)
+    some(practice) => practice_screen(practice, state.series.round_number())
+    none => match_screen(state)
   }
 }

@@ -52,13 +52,13 @@ test "the computer's turn has room for the most goods that a first move can leav
   _ = seat.aim_at(gentlest)
   screen = seat.press(enter)
   expect screen.contains(" picks ") and seat.round().catalog[0].size == 22
-  expect_preview(screen, seat.round().catalog, seat.game().cursor)
+  expect_preview(screen, seat.round().catalog, seat.match_state().cursor)
 }
 
 fn last_legal_move(catalog: Catalog) -> Move? { legal_moves(catalog).last() }
 
 fn expect_preview_to_be_played(edit seat: Seat) {
-  (before, move, screen) = (seat.round().catalog, seat.game().cursor, seat.press(""))
+  (before, move, screen) = (seat.round().catalog, seat.match_state().cursor, seat.press(""))
   expect_preview(screen, before, move)
   expect_tag_counts(screen, before, move)
   expect seat.highlighted().contains("{department_title(move.department)}: ")
@@ -71,7 +71,7 @@ fn expect_preview_to_be_played(edit seat: Seat) {
 
 test "on every turn of a match, the screen previews the move that Enter then plays" {
   var seat = Seat.against(each(opponents))
-  while seat.game().series.champion() is none {
+  while seat.match_state().series.champion() is none {
     seat.play_each_turn(last_legal_move, expect_preview_to_be_played)
     _ = seat.press("n")
   }
@@ -277,12 +277,12 @@ test "whatever keys are pressed, the review is there just when the round is over
 test "the score and each turn's prompt are in their players' colors" {
   var seat = Seat.against(each(opponents), seed: 21)
   for _ in 0..2 {
-    game = seat.game()
-    expect seat.style_of(top_row, game.name_of(:one)).color == :cyan
-    expect seat.style_of(top_row, game.name_of(:two)).color == :magenta
+    state = seat.match_state()
+    expect seat.style_of(top_row, state.name_of(:one)).color == :cyan
+    expect seat.style_of(top_row, state.name_of(:two)).color == :magenta
 
-    mover = game.series.round.to_move
-    expect seat.style_of(message_row, game.name_of(mover)).color == color_of(mover)
+    mover = state.series.round.to_move
+    expect seat.style_of(message_row, state.name_of(mover)).color == color_of(mover)
     _ = seat.press(enter)
   }
 }

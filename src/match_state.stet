@@ -1,4 +1,5 @@
-// A match at the keyboard: the filter under the cursor, and what the players can do with it.
+// The whole of a match: its opponent, its series of rounds, the cursor and the review, and what the
+// players can do with them.
 import random { Rng }
 import ./catalog { Move, allows }
 import ./computer { holds_out, stays, suits }
@@ -12,7 +13,7 @@ import ./solver { can_force_win, is_winning }
 
 const first_cursor = Move { department: 0, filter: Filter { mode: :only, tag: :color(:red) } }
 
-pub type Game {
+pub type MatchState {
   pub readonly opponent: Opponent,
   pub readonly series: Series,
   // The move that's being previewed, which needn't be legal. On the computer's turn, it's the move
@@ -63,24 +64,24 @@ pub type Game {
     if (old self).is_computers_turn() and identical(@series, old @series) { @cursor == old @cursor }
   }
 
-pub fn Game.new(opponent: Opponent, seed: u64) -> Game {
+pub fn MatchState.new(opponent: Opponent, seed: u64) -> MatchState {
   claim result.opponent == opponent
   claim every player: Player { result.series.score(player) == 0 }
 
   var rng = random.new(seed)
   series = Series.new(rng.next())
-  Game { opponent, series, rng }
+  MatchState { opponent, series, rng }
 }
 
-pub spec fn Game.carries_on_from(self, earlier: Game) -> Bool {
+pub spec fn MatchState.carries_on_from(self, earlier: MatchState) -> Bool {
   @opponent == earlier.opponent and @series.carries_on_from(earlier.series)
 }
 
-pub fn Game.name_of(self, player: Player) -> Str { @opponent.name_of(player) }
+pub fn MatchState.name_of(self, player: Player) -> Str { @opponent.name_of(player) }
 
-pub fn Game.is_computers_turn(self) -> Bool { @opponent.is_computer(@series.round.to_move) }
+pub fn MatchState.is_computers_turn(self) -> Bool { @opponent.is_computer(@series.round.to_move) }
 
-pub fn Game.steer(edit self, steering: Steering) {
+pub fn MatchState.steer(edit self, steering: Steering) {
   claim identical(@series, old @series)
 
   if @is_computers_turn() { return }
@@ -88,7 +89,7 @@ pub fn Game.steer(edit self, steering: Steering) {
 }
 
 // Plays the move that's being previewed. If it's illegal, the preview already says why.
-pub fn Game.play_cursor(edit self) {
+pub fn MatchState.play_cursor(edit self) {
   spec before = (old @series).round.catalog
   spec move = old @cursor
   claim @carries_on_from(old self)
@@ -120,19 +121,19 @@ pub fn Game.play_cursor(edit self) {
   @cursor = @opponent.pick(@series.round, @series.round.last_department(), edit @rng) else @cursor
 }
 
-pub fn Game.browse_review(edit self, steps: Int) {
+pub fn MatchState.browse_review(edit self, steps: Int) {
   claim identical(@series, old @series)
 
   if edit @review is some(review) { review.browse(steps) }
 }
 
-pub fn Game.cycle_alternative(edit self, steps: Int) {
+pub fn MatchState.cycle_alternative(edit self, steps: Int) {
   claim identical(@series, old @series)
 
   if edit @review is some(review) { review.cycle_alternative(steps) }
 }
 
-pub fn Game.go_to_losing_turn(edit self) {
+pub fn MatchState.go_to_losing_turn(edit self) {
   claim identical(@series, old @series)
 
   // The players can always get back to the move that lost the round.
@@ -144,7 +145,7 @@ pub fn Game.go_to_losing_turn(edit self) {
 }
 
 // The opener can always force a win, so that's never the computer. Between friends it's the loser.
-pub fn Game.start_next_round(edit self) {
+pub fn MatchState.start_next_round(edit self) {
   spec may_start = (old @review) is not none and (old @series).champion() is none
   claim @carries_on_from(old self)
   claim if not may_start { identical(self, old self) }
