@@ -58,15 +58,18 @@ pub spec fn is_decided_by(round: Round, blamed: Size?) -> Bool {
 // What a move did to its player's chances.
 pub type Verdict = kept_the_win | missed_a_win | lost_the_round | had_no_win
 
-pub data Note {
-  verdict: Verdict,
-  alternatives: List<Move>,
-  // Unlike the alternatives, this includes the move that was played, if it won.
-  win_count: Size,
+pub data Note { played: Move, verdict: Verdict, winning_moves: List<Move> }
+
+// The moves that would have won, other than the one that was played.
+pub fn Note.alternatives(self) -> List<Move> {
+  claim every move: Move {
+    result.has(move) == (move != @played and @winning_moves.has(move))
+  }
+
+  @winning_moves.filter(move => move != @played)
 }
 
-// The note's verdict is true of the move played, it lists just the others that would have won, and
-// it counts all that would.
+// The note's verdict is true of the move played, and it lists each move that would have won once.
 spec fn is_true_of(note: Note, turn: Turn, is_blamed: Bool) -> Bool {
   (had_win, kept_win) = (can_force_win(turn.before), is_winning(turn.before, turn.move))
   is_fair = match note.verdict {
@@ -77,9 +80,10 @@ spec fn is_true_of(note: Note, turn: Turn, is_blamed: Bool) -> Bool {
 
   is_fair
     and is_blamed == (note.verdict is :lost_the_round)
-    and note.win_count == count_of_wins(turn.before)
+    and note.played == turn.move
+    and note.winning_moves.size == count_of_wins(turn.before)
     and every move: Move {
-      note.alternatives.has(move) == (move != turn.move and is_winning(turn.before, move))
+      note.winning_moves.has(move) == is_winning(turn.before, move)
     }
 }
 
@@ -93,7 +97,7 @@ pub type Review {
 }
   claim @browsed_at < @notes.size
   claim if @lost_at is some(at) { at < @notes.size }
-  claim if @alternative is some(place) { place < @notes[@browsed_at].alternatives.size }
+  claim if @alternative is some(place) { place < @notes[@browsed_at].alternatives().size }
 
 // All that the review says is true of this round.
 pub spec fn Review.describes(self, round: Round) -> Bool {
@@ -131,8 +135,7 @@ pub fn Review.new(round: Round) -> Review {
       :missed_a_win
     }
 
-    alternatives = winning_moves.filter(move => move != turn.move)
-    note = Note { verdict, alternatives, win_count: winning_moves.size }
+    note = Note { played: turn.move, verdict, winning_moves }
 
     // Judging this turn by itself spares the prover a long search.
     prove is_true_of(note, turn, at == lost_at)
@@ -162,7 +165,7 @@ pub fn Review.go_to_losing_turn(edit self) {
 pub fn Review.cycle_alternative(edit self, steps: Int) {
   claim @agrees_with(old self)
 
-  count = @notes[@browsed_at].alternatives.size
+  count = @notes[@browsed_at].alternatives().size
   place = ((@alternative else count) + steps).floor_mod(count + 1)
   @alternative = if place == count { none } else { place }
 }
@@ -179,7 +182,7 @@ pub fn Review.previewed_turn(self, round: Round) -> Turn {
 
 pub fn Review.alternative_move(self) -> Move? {
   claim (result is none) == (@alternative is none)
-  claim if result is some(move) { @notes[@browsed_at].alternatives.has(move) }
+  claim if result is some(move) { @notes[@browsed_at].alternatives().has(move) }
 
-  @notes[@browsed_at].alternatives[try @alternative]
+  @notes[@browsed_at].alternatives()[try @alternative]
 }

@@ -93,5 +93,5 @@ test "the counts of winning moves agree with a plain search" (
   }
 
   if counts.is_empty() { return }
-  expect Review.new(round).notes.map(note => Int(note.win_count)) == counts
+  expect Review.new(round).notes.map(note => Int(note.winning_moves.size)) == counts
 }

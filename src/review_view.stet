@@ -74,7 +74,7 @@ fn result_line(state: MatchState, review: Review) {
 
   if review.alternative_move() is some(move) {
     catalog = state.series.round.turns[review.browsed_at].before
-    count = review.notes[review.browsed_at].win_count
+    count = review.notes[review.browsed_at].winning_moves.size
     return ui.label(" Instead, {win_wording(catalog, move, count)}.", style: good_news)
   }
 
@@ -104,7 +104,7 @@ pub fn review_keys(edit state: MatchState) {
   review = state.review else return
   var labels: List<KeyLabel> = [("↑↓", "browse")]
   if review.lost_at is not none { labels.push(("b", "losing move")) }
-  if not review.notes[review.browsed_at].alternatives.is_empty() { labels.push(("←→", "wins")) }
+  if not review.notes[review.browsed_at].alternatives().is_empty() { labels.push(("←→", "wins")) }
   labels.push(("p", "practice"))
   if state.series.champion() is none { labels.push(("n", "next round")) }
   key_line_with_exits(labels)
