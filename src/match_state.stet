@@ -39,21 +39,25 @@ pub type MatchState {
 
   // The person opens against the computer, whose next move is always legal and suits its level.
   claim @opponent is :friend or @series.round.opener() is :one
-  claim if @opponent is :computer(level) and @series.round.to_move is :two and @review is none {
-    suits(level, @series.round.catalog, @cursor)
-  }
+  claim if @opponent is :computer(level)
+      and @series.round.to_move is :two
+      and not @series.round.is_over() {
+        suits(level, @series.round.catalog, @cursor)
+      }
 
   // It answers in the department of the person's latest move, if any move there suits its level.
-  claim if @opponent is :computer(level) and @series.round.to_move is :two and @review is none {
-    @series.round.turns.last() is some(latest)
-      and stays(level, @series.round.catalog, latest.move.department, @cursor)
-  }
+  claim if @opponent is :computer(level)
+      and @series.round.to_move is :two
+      and not @series.round.is_over() {
+        @series.round.turns.last() is some(latest)
+          and stays(level, @series.round.catalog, latest.move.department, @cursor)
+      }
 
   // The preview is always of a department that this round has.
   claim @cursor.department < @series.round.catalog.size
 
   // There's a review just when the round is over, and it's of that round.
-  claim (@review is none) == any move: Move { allows(@series.round.catalog, move) }
+  claim (@review is not none) == @series.round.is_over()
   claim if @review is some(review) { review.describes(@series.round) }
 
   // The opponent who was chosen plays the whole match.
@@ -105,15 +109,16 @@ pub fn MatchState.play_cursor(edit self) {
   // Only the move that ends a round changes the score, by a point for whoever played it.
   claim every player: Player {
     @series.score(player)
-      == (old @series).score(player)
-        + Int(allows(before, move) and player == old @series.round.to_move and @review is not none)
+      == (old @series).score(player) + Int(
+        allows(before, move) and player == old @series.round.to_move and @series.round.is_over()
+      )
   }
 
   // A computer that's lost picks its reply as its level promises.
   claim if allows(before, move)
       and @opponent is :computer(level)
       and @series.round.to_move is :two {
-    @review is not none or holds_out(level, @series.round.catalog, move.department, @cursor)
+    @series.round.is_over() or holds_out(level, @series.round.catalog, move.department, @cursor)
   }
 
   if not @series.play(@cursor) { return }
@@ -146,7 +151,7 @@ pub fn MatchState.go_to_losing_turn(edit self) {
 
 // The opener can always force a win, so that's never the computer. Between friends it's the loser.
 pub fn MatchState.start_next_round(edit self) {
-  spec may_start = (old @review) is not none and (old @series).champion() is none
+  spec may_start = (old @series).round.is_over() and (old @series).champion() is none
   claim @carries_on_from(old self)
   claim if not may_start { identical(self, old self) }
   claim every player: Player { @series.score(player) == (old @series).score(player) }

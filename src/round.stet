@@ -77,7 +77,7 @@ pub fn Round.rewind(edit self, at: Size) {
 
 // Whoever has no legal filter loses. Returns none while the round goes on.
 pub fn Round.winner(self) -> Player? {
-  claim (result is none) == any move: Move { allows(@catalog, move) }
+  claim (result is not none) == @is_over()
   claim result != @to_move
 
   if legal_moves(@catalog).is_empty() { @to_move.rival() } else { none }

@@ -1,6 +1,6 @@
 // The rounds of a match, and their score. There are up to five, each with a new catalog.
 import random { Rng }
-import ./catalog { Move, allows }
+import ./catalog { Move }
 import ./deal { Stage, deal }
 import ./round { Player, Round }
 import ./solver { can_force_win }
@@ -25,7 +25,7 @@ pub fn Series.new(seed: u64) -> Series {
 
 pub fn Series.round_number(self) -> Int {
   claim 1 <= result <= 5
-  claim result == @score(:one) + @score(:two) + Int(@round.winner() is none)
+  claim result == @score(:one) + @score(:two) + Int(not @round.is_over())
 
   @earlier_winners.size + 1
 }
@@ -50,7 +50,7 @@ pub spec fn Series.carries_on_from(self, earlier: Series) -> Bool {
       and identical(@dealer, earlier.dealer)
   } else {
     @earlier_winners == earlier.earlier_winners + [earlier.round.to_move.rival()]
-      and every move: Move { not allows(earlier.round.catalog, move) }
+      and earlier.round.is_over()
   }
 }
 
@@ -59,7 +59,7 @@ pub fn Series.play(edit self, move: Move) -> Bool {
   claim every player: Player {
     @score(player)
       == (old self).score(player)
-        + Int(result and player == old @round.to_move and @round.winner() is not none)
+        + Int(result and player == old @round.to_move and @round.is_over())
   }
 
   @round.play(move)
