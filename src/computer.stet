@@ -80,7 +80,6 @@ pub spec fn holds_out(level: Level, catalog: Catalog, preferred: Size?, move: Mo
 pub fn choose_move(level: Level, catalog: Catalog, preferred: Size?, edit rng: Rng) -> Move? {
   claim terminates
   claim (result is not none) == any move: Move { allows(catalog, move) }
-  claim if result is some(move) { allows(catalog, move) }
   claim if result is some(move) {
     suits(level, catalog, move) and holds_out(level, catalog, preferred, move)
   }
