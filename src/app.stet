@@ -37,6 +37,7 @@ pub fn App.new(seed: u64) -> App {
 }
 
 pub fn App.has_unfinished_match(self) -> Bool {
+  // The 3 is written out, so that a change to `rounds_to_win` alone breaks the claim.
   claim result
     == (@match_state is some(state)
       and state.series.score(:one) < 3

@@ -5,6 +5,7 @@ import ./deal { Stage, deal }
 import ./round { Player, Round }
 import ./solver { can_force_win }
 
+// The claims here and in app.stet write this number out, so that changing it alone breaks them.
 pub const rounds_to_win = 3
 
 pub type Series { pub readonly round: Round, earlier_winners: List<Player> = [], dealer: Rng }
