@@ -56,7 +56,8 @@ pub fn Seat.after_losing_second_round() -> Seat {
   var seat = Seat.in_second_round()
   expect seat.play(hide(0, :purpose(:storage))).contains("picks only tin")
   expect seat.wait(2s).contains("Head Buyer played only tin in Kitchen")
-  expect seat.play(hide(1, :color(:red))).contains("picks only tin")
+  picked = seat.play(hide(1, :color(:red)))
+  expect picked.contains("picks only tin") and picked.contains("Garden, only tin: ")
   expect seat.wait(2s).contains("Head Buyer won the round!")
   seat
 }
