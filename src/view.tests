@@ -306,3 +306,16 @@ test "the cursor forgets the fourth column once it has crossed the row of sizes"
 
   for tag in ["large", "glass", "green"] { expect seat.press(up).contains("Kitchen, only {tag}: ") }
 }
+
+test "the README's first round goes as it's shown" {
+  var seat = Seat.new(21)
+  expect seat.press("{down}{down}{enter}").contains("Kitchen, only red: keeps 8, removes 16")
+  expect seat.press(enter).contains("Head Buyer picks only clay…")
+  expect seat.wait(2s).contains("Head Buyer won the round! Move 1 lost it.")
+  expect seat.press("b").contains("Move 1 of 2")
+  expect seat.press(right).contains("Instead, hide red in Kitchen wins (6 moves would).")
+  expect seat.press("p").contains("You can force a win")
+
+  _ = seat.press("qy")
+  expect seat.session.has_quit()
+}
