@@ -77,7 +77,8 @@ test "each level beats the one below it more often than not, even moving second"
   expect wins > 10
 }
 
-// The catalogs that a level may leave, from the words of NOTES.md and by the plain search alone.
+// The catalogs that a level may leave, from the words of README.md and NOTES.md, and by the plain
+// search alone.
 fn plain_choices(level: Level, catalog: Catalog, preferred: Size?) -> List<Catalog> {
   options = next_catalogs(catalog)
   endings = options.filter(next => next_catalogs(next).is_empty())
